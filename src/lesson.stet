@@ -1,0 +1,126 @@
+// Reads a lesson file, whose format is a small part of Markdown.
+
+const tab_width = 4
+
+// The lines of an exercise are its prose and its code together, each with its indentation. An
+// exercise with no choices takes a typed answer.
+pub data Exercise { name: Text, lines: List<Text> = [], choices: List<Text> = [] }
+pub data Lesson { title: Text, introduction: List<Text> = [], exercises: List<Exercise> = [] }
+
+pub table Problem    | message: LogLine {
+  no_title           | "a lesson has to begin with \"# \" and its title"
+  no_exercises       | "the lesson has no exercises, which begin with \"## \" and a name"
+  no_name            | "the exercise has no name"
+  repeated_name      | "an earlier exercise has the same name"
+  no_question        | "the exercise has no text before its choices"
+  empty_choice       | "the choice is empty"
+  stray_choice       | "a choice has to be inside an exercise"
+  text_after_choices | "an exercise's choices have to come last"
+  unclosed_code      | "this block of code is never closed"
+  control_character  | "a phone can't show the control character in this line"
+}
+
+pub data Mistake { line_number: Int, problem: Problem }
+
+// Phones have no tab stops, so a tab becomes the spaces that an editor would show.
+fn expand_tabs(line: Str) -> Text {
+  var expanded = "", column = 0
+  for char in line.chars {
+    if char == '\t' {
+      width = tab_width - column % tab_width
+      expanded.add(" ".repeat(width))
+      column += width
+    } else {
+      expanded.push_char(char)
+      column += 1
+    }
+  }
+
+  expanded
+}
+
+// Returns what follows a marker such as "##", if the line begins with it as a whole word.
+fn after_marker(line: Str, marker: Str) -> Str? {
+  from line
+
+  (first_word, rest) = line.cut(' ')
+  if first_word == marker { rest else "" } else { none }
+}
+
+type Parser {
+  lesson: Lesson,
+  names: Set<Text> = Set(),
+  exercise_line_number: Int = 0,
+  // The line that opened the block of code that's being read.
+  fence_line_number: Int? = none,
+}
+
+fn Parser.read_line(edit self, line: Str, line_number: Int) {
+  if @fence_line_number is not none {
+    if line.trim() == "```" { @fence_line_number = none } else { @add_text(line, line_number) }
+  } else if line.trim().starts_with("```") {
+    @fence_line_number = line_number
+  } else if after_marker(line, "##") is some(name) {
+    @start_exercise(name.trim(), line_number)
+  } else if after_marker(line, "-") is some(choice) {
+    @add_choice(choice, line_number)
+  } else if not line.is_empty() {
+    @add_text(line, line_number)
+  }
+}
+
+fn Parser.start_exercise(edit self, name: Str, line_number: Int) {
+  @end_exercise()
+  if name.is_empty() { fail Mistake { line_number, problem: :no_name } }
+  if @names.has(name) { fail Mistake { line_number, problem: :repeated_name } }
+  @names.add(name)
+  @lesson.exercises.push(Exercise { name })
+  @exercise_line_number = line_number
+}
+
+fn Parser.end_exercise(self) {
+  if @lesson.exercises.last() is some(exercise) and exercise.lines.all(line => line.is_empty()) {
+    fail Mistake { line_number: @exercise_line_number, problem: :no_question }
+  }
+}
+
+fn Parser.add_text(edit self, line: Str, line_number: Int) {
+  edit exercise = @lesson.exercises.last() else return @lesson.introduction.push(line)
+  if not exercise.choices.is_empty() { fail Mistake { line_number, problem: :text_after_choices } }
+  exercise.lines.push(line)
+}
+
+fn Parser.add_choice(edit self, choice: Str, line_number: Int) {
+  edit exercise = @lesson.exercises.last() else fail Mistake { line_number, problem: :stray_choice }
+  if choice.is_empty() { fail Mistake { line_number, problem: :empty_choice } }
+  exercise.choices.push(choice)
+}
+
+fn showable_line(line: Str, line_number: Int) -> Text {
+  expanded = expand_tabs(line.trim_end())
+  if expanded.has_controls() { fail Mistake { line_number, problem: :control_character } }
+  expanded
+}
+
+pub fn parse(source: Str) -> Lesson {
+  lines = source.lines()
+  title_at = lines.find_where(line => not line.is_blank()) else 0
+  no_title = Mistake { line_number: title_at + 1, problem: :no_title }
+  title_line = showable_line(lines.get(title_at) else fail no_title, title_at + 1)
+  title = after_marker(title_line, "#") else fail no_title
+  if title.is_empty() { fail no_title }
+
+  var parser = Parser { lesson: Lesson { title: title.trim() } }
+  for at in title_at + 1..lines.size { parser.read_line(showable_line(lines[at], at + 1), at + 1) }
+
+  if parser.fence_line_number is some(line_number) {
+    fail Mistake { line_number, problem: :unclosed_code }
+  }
+
+  parser.end_exercise()
+  if parser.lesson.exercises.is_empty() {
+    fail Mistake { line_number: lines.size, problem: :no_exercises }
+  }
+
+  take parser.lesson
+}
