@@ -1,0 +1,17 @@
+// The gateway sends all of a session's replies so far, joined by asterisks. A reply may have
+// asterisks of its own, so the text is never split. It's only compared with the latest request.
+
+pub type Request =
+  | reply(Text)  // the latest request, with this reply added
+  | repeat       // the latest request again, or an earlier one that has come late
+  | unrelated
+
+// Returns the reply that the gateway added to `earlier` to make `later`.
+fn added_reply(earlier: Str, later: Str) -> Str? {
+  if earlier.is_empty() { later } else { later.strip_prefix(earlier + "*") }
+}
+
+pub fn compare(latest: Str, text: Str) -> Request {
+  if text == latest or added_reply(text, latest) is not none { return :repeat }
+  if added_reply(latest, text) is some(reply) { :reply(reply) } else { :unrelated }
+}
