@@ -1,0 +1,148 @@
+import ./lesson
+
+// At this limit, "pick" takes two screens, with choice 1 on the first.
+fn new_session(first_request: Str = "") -> Session {
+  source = "# T\n## pick\nWhich is a loop?\n- for\n- while\n- until\n## type\nType it."
+  Session(layout.lay_out(lesson.parse(source), 46), first_request)
+}
+
+// Sends each reply as the gateway would.
+fn Session.send(edit self, replies: [Str]) {
+  for reply in replies {
+    @receive(if @latest_request.is_empty() { reply + "" } else { "{@latest_request}*{reply}" })
+  }
+}
+
+fn after(replies: [Str]) -> Session {
+  var session = new_session()
+  session.send(replies)
+  session
+}
+
+const pick_first_page = "Q1/2\nWhich is a loop?\n1: for\n0:More 00:Back"
+const pick_second_page = "Q1/2\n2: while\n3: until\n00:Back"
+
+fn picked(choice: Int, text: Str) -> Answer { Answer { exercise: "pick", choice, text } }
+fn typed(text: Str) -> Answer { Answer { exercise: "type", text } }
+
+test "a student works through the lesson" {
+  session = after(["1", "0", "2", "*args", "1"])
+  expect session.is_finished()
+  expect session.screen_text() == "Answers saved. Asante!"
+  expect session.history == [:answered(picked(2, "while")), :answered(typed("*args"))]
+}
+
+test "a choice from another page is invalid, and the next reply clears the notice" {
+  var session = after(["1", "2"])
+  expect session.screen_text() == pick_first_page.replace("Q1/2", "Invalid")
+  session.send(["0"])
+  expect session.screen_text() == pick_second_page
+  session.send(["1"])
+  expect session.screen_text() == pick_second_page.replace("Q1/2", "Invalid")
+  expect session.history.is_empty()
+}
+
+test "0 is More on one screen and an answer on another" {
+  expect after(["1", "0", "3", "0"]).history
+    == [:answered(picked(3, "until")), :answered(typed("0"))]
+}
+
+test "Back retraces the student's screens, and takes back the answer" {
+  var session = after(["1", "0", "3", "00"])
+  expect session.screen_text() == pick_second_page
+  expect record.standing_answers(session.history).is_empty()
+
+  session.send(["00", "1", "a", "00", "b"])
+  expect record.standing_answers(session.history) == [picked(1, "for"), typed("b")]
+  expect session.history == [
+    :answered(picked(3, "until")),
+    :went_back(WentBack { exercise: "pick" }),
+    :answered(picked(1, "for")),
+    :answered(typed("a")),
+    :went_back(WentBack { exercise: "type" }),
+    :answered(typed("b")),
+  ]
+}
+
+test "Back stops at the first screen" {
+  expect after(["1", "00"]).screen_text() == "Welcome\nT\n1: Start"
+  expect after(["1", "00", "00"]).screen_text() == "Invalid\nT\n1: Start"
+}
+
+test "digits that were dialed before any screen aren't read" {
+  var session = new_session("1*1")
+  expect session.screen_text() == "Welcome\nT\n1: Start"
+  session.receive("1*1*1")
+  expect session.screen_text() == pick_first_page
+}
+
+test "an unrelated request is refused, and changes nothing" {
+  var session = after(["1", "0"])
+  expect session.receive("1*1") fails UnrelatedRequest {}
+  expect session == after(["1", "0"])
+}
+
+test "nothing changes a finished session" {
+  expect after(["1", "1", "x", "1", each("00", "1", "y")]) == after(["1", "1", "x", "1"])
+}
+
+table Reply | text: Str {
+  one       | "1"
+  two       | "2"
+  more      | "0"
+  back      | "00"
+  starred   | "1*1"
+  star      | "*"
+  empty     | ""
+}
+
+// The lesson as a map of its screens, with no paging or parsing.
+type Place = welcome | pick_first | pick_second | typing | closing | finished
+type Model { trail: List<Place> = [:welcome], pick: Text? = none, typed: Text? = none }
+
+fn Model.send(edit self, reply: Reply) {
+  match (@trail[@trail.size - 1], reply) {
+    (:finished, _) | (:welcome, :back) | (_, :empty) => {}
+    (place, :back) => {
+      _ = @trail.pop()
+      if place is :typing { @pick = none }
+      if place is :closing { @typed = none }
+    }
+    (:welcome, :one) => @trail.push(:pick_first)
+    (:pick_first, :more) => @trail.push(:pick_second)
+    (:pick_first, :one) | (:pick_second, :two) => {
+      @pick = if reply is :one { "for" } else { "while" }
+      @trail.push(:typing)
+    }
+    (:typing, _) => {
+      @typed = reply.text
+      @trail.push(:closing)
+    }
+    (:closing, :one) => @trail.push(:finished)
+    else => {}
+  }
+}
+
+table landmark(place: Place) -> Str {
+  :welcome     => "1: Start"
+  :pick_first  => "1: for"
+  :pick_second => "2: while"
+  :typing      => "Type it."
+  :closing     => "1: Finish"
+  :finished    => "Asante"
+}
+
+test "matches a model, whichever requests the gateway repeats" (steps: List<(Reply, u8)>) {
+  var session = after(["1"]), model = Model { trail: [:welcome, :pick_first] }
+  var requests: List<Text> = ["", "1"]
+  for (reply, repeated) in steps {
+    requests.push("{requests[requests.size - 1]}*{reply.text}")
+    session.receive(requests[requests.size - 1])
+    session.receive(requests[Int(repeated) % requests.size])
+    model.send(reply)
+
+    expect session.screen_text().contains(landmark(model.trail[model.trail.size - 1]))
+    expect record.standing_answers(session.history).map(answer => answer.text)
+      == [model.pick, model.typed].filter_map(text => text)
+  }
+}
