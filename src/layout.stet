@@ -1,4 +1,5 @@
 // Lays a lesson out as screens.
+import json { Json }
 import ./lesson { Lesson }
 import ./screen { Choice, Navigation, Row, Screen, frame_bytes }
 import ./wrapping
@@ -15,6 +16,8 @@ pub type Deck {
   pub readonly limit: Limit,
   pub readonly sections: List<Section>,
 }
+
+pub Deck is Json
 
 // A line or a choice that can't be shown within the limit.
 pub data NoRoom { text: Text }

@@ -1,20 +1,36 @@
 // The command line, and all of the program's reading and writing.
 import cli
 import io
+import json
 import system
 import ./layout { Deck, Limit }
 import ./lesson
+import ./session { Session, UnrelatedRequest }
 
 // Shows programming exercises as phone menu screens, and records the answers.
 type Command =
   | screens(lesson: cli.File, Preview)  // print every screen of a lesson
+  | reply(lesson: cli.File, Request)    // take a gateway's request, and print the next screen
 
 data Preview {
   limit: Limit = default_limit,  // the most bytes on one screen
 }
 
+data Request {
+  session: SessionId,            // the gateway's id for the session
+  text: cli.AnyText,             // all of the replies so far, joined by asterisks
+  limit: Limit = default_limit,  // the most bytes on one screen of a new session
+  data: cli.File?,               // where sessions are kept (./sessions by default)
+}
+
+type SessionId = Text where not it.is_empty(), "can't be empty"
+
 Command is cli.Cli
 Preview is cli.Cli { limit as "--limit BYTES" }
+
+Request is cli.Cli {
+  session as "--session ID", text as "--text TEXT", limit as "--limit BYTES", data as "--data DIR"
+}
 
 const default_limit = 160
 
@@ -43,9 +59,55 @@ fn print_screens(deck: Deck) {
   )
 }
 
+fn sessions_folder(data: cli.File?) -> Path {
+  if data is some(folder) { folder.path() } else { "sessions" }
+}
+
+// The id comes from the network, and encoding it makes any id one plain file name.
+fn session_path(folder: Path, id: SessionId) -> Path { "{folder}/{id.percent_encode()}.json" }
+
+fn decode_session(saved: [u8]) -> Session {
+  json.decode_saved<Session>(saved) catch e {
+    fail Refusal { message: "the session's file is damaged: {e}" }
+  }
+}
+
+// Applies the request to the saved session, or starts one, and returns what it saved. Requests for
+// one session take turns, so a repeat that overlaps its original is still seen as a repeat.
+fn save_request(lesson_path: Path, request: Request) -> Session {
+  folder = sessions_folder(request.data)
+  io.make_private_folders(folder)
+
+  var updated: Session? = none
+  io.update(session_path(folder, request.session), contents => {
+    var current = if contents is some(saved) {
+      decode_session(saved)
+    } else {
+      Session(load_deck(lesson_path, request.limit), request.text.text())
+    }
+
+    current.receive(request.text.text()) catch UnrelatedRequest {} {
+      fail Refusal { message: "the text doesn't continue this session's earlier requests" }
+    }
+
+    encoded = json.encode(current).into_bytes()
+    updated = current
+    encoded
+  })
+
+  updated else panic("io.update calls its closure before it succeeds")
+}
+
+// The gateway gets no final newline, since that would add a byte to the screen.
+fn print_response(current: Session) {
+  ending = if Terminal.is_terminal(:output) { "\n" } else { "" }
+  io.write_stdout(current.response() + ending)
+}
+
 fn run(command: Command) {
   match command {
     :screens(file, preview) => print_screens(load_deck(file.path(), preview.limit))
+    :reply(file, request) => print_response(save_request(file.path(), request))
   }
 }
 

@@ -1,5 +1,7 @@
 // These tests run the real main on a simulated machine.
-import server/scenarios { CommandResult, run_command, write_file }
+import server/scenarios {
+  CommandResult, check_all_or_nothing, check_concurrent, read_file, run_command, write_file,
+}
 
 const quiz = "# Quiz\n## sum\nWhat is 1+2?\n- 12\n- 3\n## product\nMultiply a by b.\n"
 
@@ -53,5 +55,91 @@ test "a lesson that can't be shown is refused, with the reason" with scenarios {
     expect run_command("screens missing.md")
       == CommandResult { exit_code: 2, stderr: "pager: \"missing.md\": no such file or folder\n" }
     expect run_command("screens quiz.md --limit 31").exit_code == 2
+  })
+}
+
+fn request(text: Str) -> Text { "reply quiz.md --session s1 --text '{text}'" }
+fn send(text: Str) -> CommandResult { run_command(request(text)) }
+fn responds(response: Str) -> CommandResult { CommandResult { stdout: response } }
+
+fn send_each(texts: [Str]) {
+  for text in texts { expect send(text).exit_code == 0 }
+}
+
+const welcome = "CON Welcome\nQuiz\n1: Start"
+const sum = "CON Q1/2\nWhat is 1+2?\n1: 12\n2: 3\n00:Back"
+const product = "CON Q2/2\nMultiply a by b.\nType answer\n00:Back"
+
+test "a session goes on from one run to the next, and repeats don't move it" with scenarios {
+  with_tool(() => {
+    expect send("") == responds(welcome)
+    expect send("1") == responds(sum)
+    expect send("1") == responds(sum)
+    expect send("1*3") == responds(sum.replace("Q1/2", "Invalid"))
+    expect send("1*3") == responds(sum.replace("Q1/2", "Invalid"))
+    expect send("1*3*2") == responds(product)
+    expect send("1") == responds(product)
+    expect send("1*3*2*a*b") == responds("CON Done\n1: Finish\n00:Back")
+    expect send("1*3*2*a*b*1") == responds("END Answers saved. Asante!")
+    expect send("1*3*2*a*b*1") == responds("END Answers saved. Asante!")
+  })
+}
+
+test "a new lesson file or limit reaches only new sessions" with scenarios {
+  with_tool(() => {
+    send_each([""])
+    write_file("quiz.md", "# Other\n## sum\nWhat is 1+2?\n- 3\n- 12")
+    expect run_command(request("1") + " --limit 38") == responds(sum)
+    expect run_command("reply quiz.md --session s2 --text ''")
+      == responds("CON Welcome\nOther\n1: Start")
+
+    write_file("quiz.md", "half saved")
+    expect send("1*2") == responds(product)
+  })
+}
+
+test "a refused request leaves the files as they were" with scenarios {
+  with_tool(() => {
+    expect run_command("reply missing.md --session s1 --text ''").exit_code == 2
+    expect read_file("sessions/s1.json") is none
+
+    send_each(["", "1"])
+    saved = read_file("sessions/s1.json")
+    expect send("2*1") == refused("the text doesn't continue this session's earlier requests")
+    expect read_file("sessions/s1.json") == saved
+
+    write_file("sessions/s1.json", "[]")
+    expect send("1*1").stderr.starts_with("pager: the session's file is damaged")
+    expect read_file("sessions/s1.json") == "[]"
+  })
+}
+
+test "a session's id can't choose a file, and any text is taken as text" with scenarios {
+  with_tool(() => {
+    expect run_command("reply quiz.md --data d --session ../a --text --help") == responds(welcome)
+    expect read_file("d/..%2Fa.json") is not none
+    expect run_command("reply quiz.md --session '' --text ''").exit_code == 2
+  })
+}
+
+test "two requests at once act as if one came after the other" with scenarios {
+  with_tool(() => {
+    send_each(["", "1"])
+    check_concurrent(request("1*1"), request(each("1*1", "1", "1*2", "1*1*x")))
+  })
+}
+
+test "two first requests at once start one session" with scenarios {
+  with_tool(() => check_concurrent(request(""), request(each("", "1"))))
+}
+
+test "whatever fails, a session starts wholly or not at all" with scenarios {
+  with_tool(() => check_all_or_nothing(request("")))
+}
+
+test "whatever fails, an answer is saved once when the gateway tries again" with scenarios {
+  with_tool(() => {
+    send_each(["", "1"])
+    check_all_or_nothing(request("1*1"))
   })
 }

@@ -1,4 +1,5 @@
 // One student's way through a lesson.
+import json { Json }
 import ./gateway
 import ./layout { Deck }
 import ./record { Answer, Event, WentBack }
@@ -14,6 +15,8 @@ pub type Session {
   was_reply_invalid: Bool = false,
   pub readonly history: List<Event> = [],
 }
+
+pub Session is Json { is_saved = true }
 
 pub data UnrelatedRequest {}
 
@@ -31,7 +34,12 @@ fn Session.screen(self) -> Screen {
 }
 
 // What the student's phone shows.
-pub fn Session.screen_text(self) -> Text { @screen().text(@was_reply_invalid) }
+fn Session.screen_text(self) -> Text { @screen().text(@was_reply_invalid) }
+
+// The gateway strips the first word, which tells it whether to wait for a reply.
+pub fn Session.response(self) -> Text {
+  (if @is_finished() { "END " } else { "CON " }) + @screen_text()
+}
 
 // Returns the name of the exercise that's on the screen, if there is one.
 fn Session.exercise(self) -> Text? { @deck.sections.get(@exit_pages.size)?.exercise }
