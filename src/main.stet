@@ -10,7 +10,8 @@ import ./session { Session, UnrelatedRequest }
 // Shows programming exercises as phone menu screens, and records the answers.
 type Command =
   | screens(lesson: cli.File, Preview)  // print every screen of a lesson
-  | reply(lesson: cli.File, Request)    // take a gateway's request, and print the next screen
+  | reply(lesson: cli.File, Request)  // take a gateway's request, and print the next screen
+  | record(Lookup)  // print a session's answers, and where the student went back
 
 data Preview {
   limit: Limit = default_limit,  // the most bytes on one screen
@@ -23,6 +24,12 @@ data Request {
   data: cli.File?,               // where sessions are kept (./sessions by default)
 }
 
+data Lookup {
+  session: SessionId,  // the gateway's id for the session
+  data: cli.File?,     // where sessions are kept (./sessions by default)
+  json: Bool,          // print the record as JSON
+}
+
 type SessionId = Text where not it.is_empty(), "can't be empty"
 
 Command is cli.Cli
@@ -31,6 +38,8 @@ Preview is cli.Cli { limit as "--limit BYTES" }
 Request is cli.Cli {
   session as "--session ID", text as "--text TEXT", limit as "--limit BYTES", data as "--data DIR"
 }
+
+Lookup is cli.Cli { session as "--session ID", data as "--data DIR" }
 
 const default_limit = 160
 
@@ -104,10 +113,17 @@ fn print_response(current: Session) {
   io.write_stdout(current.response() + ending)
 }
 
+fn print_record(lookup: Lookup) {
+  saved = io.read(session_path(sessions_folder(lookup.data), lookup.session))
+  record = decode_session(saved).record()
+  io.write_stdout(if lookup.json { json.encode(record) + "\n" } else { record.report() })
+}
+
 fn run(command: Command) {
   match command {
     :screens(file, preview) => print_screens(load_deck(file.path(), preview.limit))
     :reply(file, request) => print_response(save_request(file.path(), request))
+    :record(lookup) => print_record(lookup)
   }
 }
 

@@ -85,6 +85,45 @@ test "a session goes on from one run to the next, and repeats don't move it" wit
   })
 }
 
+test "the record has the answers and the backtracking, without the noise" with scenarios {
+  with_tool(() => {
+    send_each(["", "1", "1*9", "1*9*1", "1*9*1", "1*9*1*00", "1*9*1*00*2", "1*9*1*00*2*a*b"])
+    expected = """
+      Quiz (not finished)
+      Answers:
+        sum: chose 2 "3"
+        product: typed "a*b"
+      History:
+        sum: chose 1 "12"
+        sum: went back
+        sum: chose 2 "3"
+        product: typed "a*b"
+
+      """
+    expect run_command("record --session s1") == CommandResult { stdout: expected }
+
+    send_each(["1*9*1*00*2*a*b*1"])
+    expect run_command("record --session s1 --json").stdout
+      == `{"lesson":"Quiz","finished":true,"answers":[{"exercise":"sum","choice":2,"text":"3"},`
+        + `{"exercise":"product","text":"a*b"}],"history":[`
+        + `{"event":"answered","exercise":"sum","choice":1,"text":"12"},`
+        + `{"event":"went_back","exercise":"sum"},`
+        + `{"event":"answered","exercise":"sum","choice":2,"text":"3"},`
+        + `{"event":"answered","exercise":"product","text":"a*b"}]}`
+        + "\n"
+    expect run_command("record --session s2").exit_code == 2
+  })
+}
+
+test "a typed answer can't forge a line of the record, or control the terminal" with scenarios {
+  with_tool(() => {
+    send_each(["", "1", "1*1", "1*1* x\n  sum: went back\u{1b}\u{9b}"])
+    report = run_command("record --session s1").stdout
+    expect report.lines().size == 7
+    expect not report.replace("\n", "").has_controls()
+  })
+}
+
 test "a new lesson file or limit reaches only new sessions" with scenarios {
   with_tool(() => {
     send_each([""])

@@ -1,6 +1,7 @@
 // What a student answered, and where they went back. Paging, repeats and invalid replies aren't
 // part of it.
 import json { Json }
+import printf
 
 // `choice` is the number of the choice, or none if the answer was typed.
 pub data Answer { exercise: Text, choice: Int? = none, text: Text }
@@ -21,4 +22,30 @@ pub fn standing_answers(history: [Event]) -> List<Answer> {
   }
 
   answers
+}
+
+// What's printed for a teacher, or as JSON for another program.
+pub data Record { lesson: Text, finished: Bool, answers: List<Answer>, history: List<Event> }
+pub Record is Json
+
+// The quotes show an answer's spaces, and keep it from passing for another line of the record.
+fn Answer.describe(self) -> Text {
+  given = if @choice is some(number) { "chose {number}" } else { "typed" }
+  "{@exercise}: {given} {printf.replace_control_chars(json.quote(@text))}"
+}
+
+fn Event.describe(self) -> Text {
+  match self {
+    :answered(answer) => answer.describe()
+    :went_back(back) => "{back.exercise}: went back"
+  }
+}
+
+pub fn Record.report(self) -> Text {
+  status = if @finished { "finished" } else { "not finished" }
+  var report = "{@lesson} ({status})\nAnswers:\n"
+  for answer in @answers { report.add("  {answer.describe()}\n") }
+  report.add("History:\n")
+  for event in @history { report.add("  {event.describe()}\n") }
+  report
 }

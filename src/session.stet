@@ -2,7 +2,7 @@
 import json { Json }
 import ./gateway
 import ./layout { Deck }
-import ./record { Answer, Event, WentBack }
+import ./record { Answer, Event, Record, WentBack }
 import ./screen { Meaning, Screen }
 
 pub type Session {
@@ -39,6 +39,15 @@ fn Session.screen_text(self) -> Text { @screen().text(@was_reply_invalid) }
 // The gateway strips the first word, which tells it whether to wait for a reply.
 pub fn Session.response(self) -> Text {
   (if @is_finished() { "END " } else { "CON " }) + @screen_text()
+}
+
+pub fn Session.record(self) -> Record {
+  Record {
+    lesson: @deck.title,
+    finished: @is_finished(),
+    answers: record.standing_answers(@history),
+    history: @history,
+  }
 }
 
 // Returns the name of the exercise that's on the screen, if there is one.
