@@ -16,8 +16,39 @@ pub type Deck {
   pub readonly limit: Limit,
   pub readonly sections: List<Section>,
 }
+  claim every section in @sections {
+    every screen in section.screens { screen.bytes_needed() <= @limit }
+  }
+  claim every at, section in @sections { are_linked(section.screens, can_go_back: at > 0) }
+
+// More and Back are offered wherever there's a screen to go to, and nowhere else.
+fn are_linked(screens: [Screen], can_go_back: Bool) -> Bool {
+  screens.size > 0 and every page, screen in screens {
+    screen.navigation.has_more == (page + 1 < screens.size)
+      and screen.navigation.has_back == (can_go_back or page > 0)
+  }
+}
+
+data SavedDeck { title: Text, limit: Limit, sections: List<Section> }
 
 pub Deck is Json
+
+pub Deck is StandIn {
+  rejection = "has screens that are too large, or don't lead to each other"
+
+  fn stand_in(self) -> SavedDeck {
+    SavedDeck { title: @title, limit: @limit, sections: @sections }
+  }
+
+  fn from_stand_in(take saved: SavedDeck) -> Deck? {
+    for at, section in saved.sections {
+      if not section.screens.all(screen => screen.fits(saved.limit)) { return none }
+      if not are_linked(section.screens, can_go_back: at > 0) { return none }
+    }
+
+    Deck { title: saved.title, limit: saved.limit, sections: saved.sections }
+  }
+}
 
 // A line or a choice that can't be shown within the limit.
 pub data NoRoom { text: Text }
@@ -45,6 +76,8 @@ fn Content.room_for_rows(self, page: Int, is_last: Bool, limit: Limit) -> Int {
 // Lines are wrapped to fit whichever screen they land on. A choice is never wrapped, so that a
 // student sees the whole of what they pick.
 fn Content.rows(self, limit: Limit) -> List<Row> {
+  claim if succeeds { result.size >= @lines.size + @choices.size }
+
   room = min(@room_for_rows(1, is_last: false, limit), @room_for_rows(1, is_last: true, limit))
   var rows = List<Row>()
   for line in @lines {
@@ -57,6 +90,9 @@ fn Content.rows(self, limit: Limit) -> List<Row> {
 }
 
 fn count_fitting(rows: [Row], room: Int) -> Int {
+  claim 0 <= result <= rows.size
+  claim result == 0 or rows[..result].sum(row => row.bytes_needed()) <= room
+
   var used = 0
   for at, row in rows {
     used += row.bytes_needed()
@@ -67,8 +103,20 @@ fn count_fitting(rows: [Row], room: Int) -> Int {
 }
 
 fn Content.paginate(self, rows: [Row], limit: Limit) -> List<Screen> {
+  claim if succeeds {
+    every screen in result { screen.bytes_needed() <= limit }
+  }
+
+  claim if succeeds and rows.size > 0 { are_linked(result, @can_go_back) }
+  claim if succeeds { result.flat_map(screen => screen.rows) == rows }
+
   var screens = List<Screen>(), start = 0
   while start < rows.size {
+    invariant (start == 0) == screens.is_empty()
+    invariant every at, screen in screens {
+      screen.navigation == @navigation(at, is_last: at + 1 == screens.size and start == rows.size)
+    }
+
     page = screens.size
     rest = rows[start..]
     is_last = count_fitting(rest, @room_for_rows(page, is_last: true, limit)) == rest.size
@@ -96,6 +144,9 @@ fn Content.paginate(self, rows: [Row], limit: Limit) -> List<Screen> {
 fn Content.screens(self, limit: Limit) -> List<Screen> { @paginate(@rows(limit), limit) }
 
 pub fn lay_out(lesson: Lesson, limit: Limit) -> Deck {
+  require lesson.exercises.all(exercise => not exercise.lines.is_empty())
+  claim if succeeds { result.limit == limit }
+
   // A gateway's text can't show an empty first reply, so the reply after one gets a stray asterisk.
   // Opening with a menu keeps that out of any answer.
   opening = Content {

@@ -51,6 +51,14 @@ test "what can't fit is refused" {
   expect exercise_screens(Exercise { name: "a", lines: [deep] }, 50) fails NoRoom { text: deep }
 }
 
+test "a saved deck is read only if its screens fit and lead to each other" {
+  deck = lay_out(lesson.parse("# T\n## a\nA question of some length"), 160)
+  saved = json.encode(deck)
+  expect json.try_decode<Deck>(saved) == deck
+  expect json.try_decode<Deck>(saved.replace("160", "32")) is none
+  expect json.try_decode<Deck>(saved.replace(`"has_more":false`, `"has_more":true`)) is none
+}
+
 table Line | text: Str {
   blank    | ""
   short    | "x = 1"

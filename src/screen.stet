@@ -42,11 +42,23 @@ pub fn frame_bytes(heading: Str, navigation: Navigation) -> Int {
   max(heading.size, invalid_heading.size) + navigation.text().size
 }
 
+pub spec fn Screen.bytes_needed(self) -> Int {
+  frame_bytes(@heading, @navigation) + @rows.sum(row => row.bytes_needed())
+}
+
 pub fn Screen.fits(self, limit: Int) -> Bool {
+  claim result == (@bytes_needed() <= limit)
+
   frame_bytes(@heading, @navigation) + @rows.sum(row => row.bytes_needed()) <= limit
 }
 
 pub fn Screen.text(self, after_invalid_reply: Bool = false) -> Text {
+  claim result.size <= @bytes_needed()
+  claim result
+    == (if after_invalid_reply { invalid_heading } else { @heading }).bytes
+      + @rows.flat_map(row => ("\n" + row.text()).bytes)
+      + @navigation.text().bytes
+
   var text: Text = if after_invalid_reply { invalid_heading } else { @heading }
   for row in @rows { text.add("\n" + row.text()) }
   text + @navigation.text()
