@@ -11,7 +11,23 @@ fn added_reply(earlier: Str, later: Str) -> Str? {
   if earlier.is_empty() { later } else { later.strip_prefix(earlier + "*") }
 }
 
+// What the gateway sends when the student replies.
+pub spec fn extended(request: [u8], reply: [u8]) -> [u8] {
+  if request.is_empty() { reply } else { request + ['*'] + reply }
+}
+
 pub fn compare(latest: Str, text: Str) -> Request {
+  claim if result is :reply(reply) { text == extended(latest, reply) and text.size > latest.size }
+  claim every reply: Text {
+    if text == extended(latest, reply) and text != latest {
+      result is :reply(found) and found == reply
+    }
+  }
+
+  claim if text == latest or text.is_empty() or latest.starts_with(text.bytes + ['*']) {
+    result is :repeat
+  }
+
   if text == latest or added_reply(text, latest) is not none { return :repeat }
   if added_reply(latest, text) is some(reply) { :reply(reply) } else { :unrelated }
 }

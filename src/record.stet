@@ -11,8 +11,24 @@ pub data WentBack { exercise: Text }
 pub type Event = answered(Answer) | went_back(WentBack)
 pub Event is Json { tag = :member("event") }
 
+spec fn is_taken_back(answer: Answer, later: [Event]) -> Bool {
+  later.has(:went_back(WentBack { exercise: answer.exercise }))
+}
+
 // Returns the answers that haven't been taken back.
 pub fn standing_answers(history: [Event]) -> List<Answer> {
+  claim every at, event in history {
+    if event is :answered(answer) and not is_taken_back(answer, history[at + 1..]) {
+      result.has(answer)
+    }
+  }
+
+  claim every answer in result {
+    any at in 0..history.size {
+      history[at] == :answered(answer) and not is_taken_back(answer, history[at + 1..])
+    }
+  }
+
   var answers = List<Answer>()
   for event in history {
     match event {

@@ -69,6 +69,19 @@ pub type Meaning = more | back | chosen(Choice) | typed(Text) | invalid
 // Spaces around a key are ignored. Those around a typed answer are kept, as they may be
 // indentation.
 pub fn Screen.interpret(self, reply: Str) -> Meaning {
+  claim (result is :more) == (@navigation.has_more and reply.trim() == "0")
+  claim (result is :back) == (@navigation.has_back and reply.trim() == "00")
+  claim if result is :chosen(choice) {
+    @rows.has(:choice(choice)) and reply.trim() == "{choice.number}"
+  }
+
+  claim if result is :typed(text) { @navigation.takes_text and text == reply }
+  claim if result is :invalid {
+    (reply.trim().is_empty() or not @navigation.takes_text) and every row in @rows {
+      if row is :choice(choice) { reply.trim() != "{choice.number}" }
+    }
+  }
+
   key = reply.trim()
   if @navigation.has_more and key == more_key { return :more }
   if @navigation.has_back and key == back_key { return :back }

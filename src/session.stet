@@ -15,6 +15,15 @@ pub type Session {
   was_reply_invalid: Bool = false,
   pub readonly history: List<Event> = [],
 }
+  // The student is on a screen that exists, and so is each one that Back leads to.
+  claim @exit_pages.size <= @deck.sections.size
+  claim every at, page in @exit_pages {
+    at < @deck.sections.size and page < @deck.sections[at].screens.size
+  }
+  claim if @exit_pages.size < @deck.sections.size {
+    @page < @deck.sections[@exit_pages.size].screens.size
+  }
+  claim every method { @deck == old @deck and (old @history).is_prefix_of(@history) }
 
 pub Session is Json { is_saved = true }
 
@@ -58,6 +67,19 @@ fn Session.exercise(self) -> Text? { @deck.sections.get(@exit_pages.size)?.exerc
 // Takes in a request from the gateway. Whatever it was, the response is the current screen, since
 // that's the one that the next reply will be read against.
 pub fn Session.receive(edit self, request: Str) {
+  claim if fails or request.size <= old @latest_request.size or (old self).is_finished() {
+    self == old self
+  }
+
+  claim @latest_request.size >= old @latest_request.size
+  claim if succeeds and not (old self).is_finished() { @latest_request.size >= request.size }
+  claim if gateway.compare(old @latest_request, request) is :reply(reply)
+      and not (old self).is_finished() {
+    succeeds
+      and @latest_request == request
+      and follows(old self, (old self).screen().interpret(reply), self)
+  }
+
   match gateway.compare(@latest_request, request) {
     :unrelated => fail UnrelatedRequest {}
     :repeat => {}
@@ -68,7 +90,44 @@ pub fn Session.receive(edit self, request: Str) {
   }
 }
 
+// Where each kind of reply leaves the student, and what it adds to their history.
+spec fn follows(before: Session, meaning: Meaning, after: Session) -> Bool {
+  same_section = after.exit_pages == before.exit_pages and after.history == before.history
+  match meaning {
+    :invalid => same_section and after.page == before.page
+    :more => same_section and after.page == before.page + 1
+    :back if before.page > 0 => same_section and after.page == before.page - 1
+    :back => after.exit_pages + [after.page] == before.exit_pages
+      and after.history
+        == before.history
+          + if after.exercise() is some(exercise) {
+            [:went_back(WentBack { exercise })]
+          } else {
+            []
+          }
+    :chosen(choice) => answers(before, choice.number, choice.text, after)
+    :typed(text) => answers(before, none, text, after)
+  }
+}
+
+spec fn answers(before: Session, choice: Int?, text: Text, after: Session) -> Bool {
+  after.exit_pages == before.exit_pages + [before.page]
+    and after.page == 0
+    and after.history
+      == before.history
+        + if before.exercise() is some(exercise) {
+          [:answered(Answer { exercise, choice, text })]
+        } else {
+          []
+        }
+}
+
 fn Session.follow(edit self, meaning: Meaning) {
+  proved require not @is_finished()
+  proved require if meaning is :more { @screen().navigation.has_more }
+  proved require if meaning is :back { @screen().navigation.has_back }
+  claim follows(old self, meaning, self), @latest_request == old @latest_request
+
   @was_reply_invalid = meaning is :invalid
   match meaning {
     :more => @page += 1
@@ -80,6 +139,8 @@ fn Session.follow(edit self, meaning: Meaning) {
 }
 
 fn Session.leave_section(edit self, choice: Int?, text: Str) {
+  proved require not @is_finished()
+
   if @exercise() is some(exercise) { @history.push(:answered(Answer { exercise, choice, text })) }
   @exit_pages.push(@page)
   @page = 0
@@ -93,4 +154,21 @@ fn Session.go_back(edit self) {
 
   @page = @exit_pages.pop() else panic("the first screen doesn't offer Back")
   if @exercise() is some(exercise) { @history.push(:went_back(WentBack { exercise })) }
+}
+
+// Once a request has been taken in, it changes nothing when it comes again, whatever came between.
+pub fn repeat_is_harmless(take session: Session, request: Str, between: [Text]) -> Bool {
+  claim result
+
+  var current = session
+  current.receive(request) catch UnrelatedRequest {} { return true }
+  for other in between {
+    invariant current.is_finished() or current.latest_request.size >= request.size
+
+    current.receive(other) catch UnrelatedRequest {} {}
+  }
+
+  before = copy current
+  current.receive(request) catch UnrelatedRequest {} {}
+  current == before
 }
