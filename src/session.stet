@@ -97,29 +97,25 @@ spec fn follows(before: Session, meaning: Meaning, after: Session) -> Bool {
     :invalid => same_section and after.page == before.page
     :more => same_section and after.page == before.page + 1
     :back if before.page > 0 => same_section and after.page == before.page - 1
-    :back => after.exit_pages + [after.page] == before.exit_pages
-      and after.history
-        == before.history
-          + if after.exercise() is some(exercise) {
-            [:went_back(WentBack { exercise })]
-          } else {
-            []
-          }
-    :chosen(choice) => answers(before, choice.number, choice.text, after)
-    :typed(text) => answers(before, none, text, after)
+    :back => after.exit_pages + [after.page] == before.exit_pages and takes_back(before, after)
+    :chosen(choice) =>
+      moves_on(before, after) and records(before, choice.number, choice.text, after)
+    :typed(text) => moves_on(before, after) and records(before, none, text, after)
   }
 }
 
-spec fn answers(before: Session, choice: Int?, text: Text, after: Session) -> Bool {
-  after.exit_pages == before.exit_pages + [before.page]
-    and after.page == 0
-    and after.history
-      == before.history
-        + if before.exercise() is some(exercise) {
-          [:answered(Answer { exercise, choice, text })]
-        } else {
-          []
-        }
+spec fn moves_on(before: Session, after: Session) -> Bool {
+  after.exit_pages == before.exit_pages + [before.page] and after.page == 0
+}
+
+spec fn records(before: Session, choice: Int?, text: Text, after: Session) -> Bool {
+  exercise = before.exercise() else return after.history == before.history
+  after.history == before.history + [:answered(Answer { exercise, choice, text })]
+}
+
+spec fn takes_back(before: Session, after: Session) -> Bool {
+  exercise = after.exercise() else return after.history == before.history
+  after.history == before.history + [:went_back(WentBack { exercise })]
 }
 
 fn Session.follow(edit self, meaning: Meaning) {

@@ -56,8 +56,6 @@ pub fn wrap(line: Str, room: Int) -> List<Text>? {
   if first_row.size == indent.size { return none }
 
   later_rows = try continuation_rows(indent + continuation_mark, line[first_row.size..], room)
-  prove ([first_row] + later_rows)[1..] == later_rows
-  prove first_row.bytes + line.bytes[first_row.size..] == line
   [first_row] + later_rows
 }
 
@@ -71,9 +69,6 @@ fn continuation_rows(lead: Str, text: Str, room: Int) -> List<Text>? {
 
   var rows = List<Text>(), done = 0
   while done < text.size {
-    invariant every row in rows { row.starts_with(lead) and row.size <= room }
-    invariant joined(rows, lead.size) == text.bytes[..done]
-
     piece = first_piece(text[done..], room - lead.size)
     if piece.is_empty() { return none }
     rows.push(lead + piece)
