@@ -1,0 +1,41 @@
+#!/bin/sh
+# Runs the built program, $PROGRAM, with real processes that overlap and with large input.
+set -eu
+
+same() {
+  [ "$1" = "$2" ] || { echo "expected '$2', but got '$1'"; exit 1; }
+}
+
+# Twenty copies of one request arrive at once. Read twice, its digit would answer both exercises.
+printf '# Quiz\n## a\nFirst?\n- yes\n## b\nSecond?\n- yes\n' > quiz.md
+for text in '' 1; do "$PROGRAM" reply quiz.md --session race --text "$text" > /dev/null; done
+for copy in $(seq 20); do "$PROGRAM" reply quiz.md --session race --text '1*1' > "out$copy" & done
+wait
+printf 'CON Q2/2\nSecond?\n1: yes\n00:Back' > expected
+for copy in $(seq 20); do cmp expected "out$copy"; done
+same "$("$PROGRAM" record --session race | grep -c chose)" 2  # one answer, and one line of history
+
+# A lesson of 5,000 exercises, whose first has an indented line of a megabyte.
+awk 'BEGIN {
+  printf "# Large\n## wide\n    "
+  for (i = 0; i < 100000; i++) printf "x[%05d] + ", i
+  print "0"
+  for (i = 1; i < 5000; i++) printf "## e%d\n```\nif a:\n    b()\n```\n- one\n- two\n", i
+}' > large.md
+"$PROGRAM" screens large.md > screens
+same "$(LC_ALL=C awk '/^--- / { size = -1; next } { size += length($0) + 1; if (size > 160) over++ }
+  END { print over + 0 }' screens)" 0
+same "$(grep 'x\[' screens | grep -vc '^    [x.]')" 0
+same "$(grep -o 'x\[[0-9]*\]' screens | wc -l)" 100000
+for text in '' 1 '1*0'; do "$PROGRAM" reply large.md --session large --text "$text" > out; done
+same "$(sed -n 1p out)" 'CON Q1/5000'
+same "$(sed -n 2p out | cut -c 1-6)" '    ..'
+
+# An answer of 100,000 asterisks, which is near the most that one argument can hold.
+printf '# Stars\n## a\nType.\n' > stars.md
+stars=$(head -c 100000 /dev/zero | tr '\0' '*')
+for text in '' 1 "1*$stars" "1*$stars*1"; do
+  "$PROGRAM" reply stars.md --session stars --text "$text" > out
+done
+same "$(cat out)" 'END Answers saved. Asante!'
+same "$("$PROGRAM" record --session stars | sed -n 3p)" "  a: typed \"$stars\""
