@@ -14,3 +14,18 @@
 5. My answer is recorded as I typed it, asterisks and all.
 6. Going back takes back just my last answer, and nothing is ever erased from my history.
 7. Once I've seen the next screen, my answer has been saved.
+
+## Other rules
+- A lesson opens with a Start screen and closes with a Finish screen, from which the last answer can still be changed. Nothing changes a finished session.
+- `0` is More and `00` is Back. Where an answer is typed there's no More, so `0` is an answer, but `00` can never be one.
+- Choices are numbered through the whole exercise, and a number works only on the screen that shows it.
+- Back returns to the screen that the student came from. If that's in an earlier exercise, its answer is taken back until they answer again.
+- A reply that the screen doesn't accept, such as a blank one, shows that screen again under the heading "Invalid". It isn't recorded, and nor is paging.
+- Spaces around a key are ignored, and those around a typed answer are kept. Bytes that aren't UTF-8 are kept as private-use characters.
+- A repeated request, even an old one, gets the current screen, since the next reply is read against that.
+- Whatever a request adds to the latest one is a single reply. Text in a session's first request answers no screen, and isn't read.
+- A session keeps the lesson and the limit that it began with. Session files are never removed.
+- A line is cut only if it's too long for a screen of its own beside the longest navigation. Each later piece has its indentation and `..`, and spaces at the cut begin that piece.
+- A lesson is refused if a choice doesn't fit on one screen, or a line's indentation leaves no room for its text. The limit can't be below 32 bytes, which the program's own screens need.
+- Tabs become spaces, at stops of 4. Spaces at the end of a line are dropped, and so are blank lines outside code. Other control characters are refused.
+- A response ends with a newline only on a terminal, so that the gateway gets no extra byte.
