@@ -48,6 +48,7 @@ fn Session.screen_text(self) -> Text { @screen().text(@was_reply_invalid) }
 // The gateway strips the first word, which tells it whether to wait for a reply.
 pub fn Session.response(self) -> Text {
   claim result.size - "CON ".size <= @deck.limit
+  claim result.bytes["CON ".size..] == @screen().text(@was_reply_invalid)
 
   (if @is_finished() { "END " } else { "CON " }) + @screen_text()
 }
