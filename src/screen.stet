@@ -16,6 +16,11 @@ pub data Navigation { has_more: Bool = false, has_back: Bool = false, takes_text
 pub data Screen { heading: Text, rows: List<Row> = [], navigation: Navigation = Navigation {} }
 
 pub fn Row.text(self) -> Text {
+  claim if self is :line(text) { result == text }
+  claim if self is :choice(choice) {
+    result == signed_decimal(choice.number) + ": ".bytes + choice.text.bytes
+  }
+
   match self {
     :line(text) => text
     :choice(choice) => "{choice.number}: {choice.text}"
@@ -75,9 +80,13 @@ pub fn Screen.interpret(self, reply: Str) -> Meaning {
     @rows.has(:choice(choice)) and reply.trim() == "{choice.number}"
   }
 
-  claim if result is :typed(text) { @navigation.takes_text and text == reply }
-  claim if result is :invalid {
-    (reply.trim().is_empty() or not @navigation.takes_text) and every row in @rows {
+  claim if result is :typed(text) {
+    @navigation.takes_text and text == reply and not reply.trim().is_empty()
+  }
+
+  claim if result is :invalid { reply.trim().is_empty() or not @navigation.takes_text }
+  claim if result is :invalid | :typed(_) {
+    every row in @rows {
       if row is :choice(choice) { reply.trim() != "{choice.number}" }
     }
   }
@@ -90,4 +99,55 @@ pub fn Screen.interpret(self, reply: Str) -> Meaning {
   }
 
   if @navigation.takes_text and not key.is_empty() { :typed(reply) } else { :invalid }
+}
+
+// What a student reads below a screen's rows.
+spec fn footer(offers_more: Bool, offers_back: Bool, asks_for_text: Bool) -> [u8] {
+  (if asks_for_text { "\nType answer".bytes } else { [] })
+    + (if offers_more { "\n0:More".bytes } else { [] })
+    + (if not offers_back {
+      []
+    } else if offers_more {
+      " 00:Back".bytes
+    } else {
+      "\n00:Back".bytes
+    })
+}
+
+// After its rows, a screen names just the replies that work on it. This compares what's printed
+// with what `interpret` does, so it doesn't rely on how either of them reads a Navigation.
+pub proof fn prints_what_it_accepts(screen: Screen, after_invalid_reply: Bool) {
+  claim screen.text(after_invalid_reply)
+    == (if after_invalid_reply { "Invalid" } else { screen.heading }).bytes
+      + screen.rows.flat_map(row => ("\n" + row.text()).bytes)
+      + footer(
+        offers_more: screen.interpret("0") is :more,
+        offers_back: screen.interpret("00") is :back,
+        asks_for_text: screen.interpret("x") is :typed(_),
+      )
+}
+
+// Choices are numbered upwards, from 1 or more, so no two share a key and none has More's.
+pub spec fn is_numbered(rows: [Row]) -> Bool {
+  every at, row in rows {
+    if row is :choice(choice) {
+      choice.number >= 1 and every earlier in rows[..at] {
+        if earlier is :choice(other) { other.number < choice.number }
+      }
+    }
+  }
+}
+
+// The number that's printed beside a choice picks that choice.
+pub proof fn each_choice_can_be_picked(screen: Screen, choice: Choice, reply: Str) {
+  require is_numbered(screen.rows), screen.rows.has(:choice(choice))
+  require reply.trim() == signed_decimal(choice.number)
+  claim screen.interpret(reply) == :chosen(choice)
+
+  distinct_ints_print_differently(choice.number, 0)
+  int_reads_back(choice.number, 2)
+  prove parsed_int("00") == 0
+  if screen.interpret(reply) is :chosen(picked) {
+    distinct_ints_print_differently(choice.number, picked.number)
+  }
 }
