@@ -3,7 +3,7 @@ import json { Json }
 import ./gateway
 import ./layout { Deck }
 import ./record { Answer, Event, Record, WentBack }
-import ./screen { Meaning, Screen }
+import ./screen { Meaning, Navigation, Screen }
 
 pub type Session {
   // The session keeps its own screens, so that editing the lesson can't change what a key means.
@@ -32,12 +32,22 @@ pub data UnrelatedRequest {}
 // The first request may have text in it, if the student dialed a longer code. That answers no
 // screen, so it isn't read.
 pub fn Session.new(take deck: Deck, first_request: Str) -> Session {
+  claim result.deck == old deck, result.latest_request == first_request
+  claim result.exit_pages.is_empty() and result.page == 0 and not result.was_reply_invalid
+  claim result.history.is_empty()
+
   Session { deck, latest_request: first_request }
 }
 
 pub fn Session.is_finished(self) -> Bool { @exit_pages.size == @deck.sections.size }
 
 fn Session.screen(self) -> Screen {
+  claim if @deck.sections.get(@exit_pages.size) is some(section) {
+    result == section.screens[@page]
+  } else {
+    result.rows.is_empty() and result.navigation == Navigation {}
+  }
+
   if @is_finished() { return Screen { heading: "Answers saved. Asante!" } }
   @deck.sections[@exit_pages.size].screens[@page]
 }
@@ -49,6 +59,10 @@ fn Session.screen_text(self) -> Text { @screen().text(@was_reply_invalid) }
 pub fn Session.response(self) -> Text {
   claim result.size - "CON ".size <= @deck.limit
   claim result.bytes["CON ".size..] == @screen().text(@was_reply_invalid)
+
+  // The gateway hangs up exactly when the student has left every section, the closing included.
+  claim result.starts_with("END ") == (@exit_pages.size == @deck.sections.size)
+  claim result.starts_with("CON ") == (@exit_pages.size < @deck.sections.size)
 
   (if @is_finished() { "END " } else { "CON " }) + @screen_text()
 }
@@ -91,10 +105,11 @@ pub fn Session.receive(edit self, request: Str) {
   }
 }
 
-// Where each kind of reply leaves the student, and what it adds to their history.
+// Where each kind of reply leaves the student, and what it adds to their history. Only an invalid
+// one brings up the notice.
 spec fn follows(before: Session, meaning: Meaning, after: Session) -> Bool {
   same_section = after.exit_pages == before.exit_pages and after.history == before.history
-  match meaning {
+  after.was_reply_invalid == (meaning is :invalid) and match meaning {
     :invalid => same_section and after.page == before.page
     :more => same_section and after.page == before.page + 1
     :back if before.page > 0 => same_section and after.page == before.page - 1
