@@ -16,6 +16,11 @@ pub spec fn extended(request: [u8], reply: [u8]) -> [u8] {
   if request.is_empty() { reply } else { request + ['*'] + reply }
 }
 
+// Whether the gateway may have sent `text` on its way to `latest`.
+pub spec fn leads_to(text: [u8], latest: [u8]) -> Bool {
+  text == latest or text.is_empty() or (text + ['*']).is_prefix_of(latest)
+}
+
 pub fn compare(latest: Str, text: Str) -> Request {
   claim if result is :reply(reply) { text == extended(latest, reply) and text.size > latest.size }
   claim every reply: Text {
@@ -24,9 +29,8 @@ pub fn compare(latest: Str, text: Str) -> Request {
     }
   }
 
-  claim if text == latest or text.is_empty() or latest.starts_with(text.bytes + ['*']) {
-    result is :repeat
-  }
+  claim (result is :repeat) == leads_to(text, latest)
+  claim (result is :unrelated) == not (leads_to(text, latest) or leads_to(latest, text))
 
   if text == latest or added_reply(text, latest) is not none { return :repeat }
   if added_reply(latest, text) is some(reply) { :reply(reply) } else { :unrelated }

@@ -1,6 +1,6 @@
 // One student's way through a lesson.
 import json { Json }
-import ./gateway
+import ./gateway { leads_to }
 import ./layout { Deck }
 import ./record { Answer, Event, Record, WentBack }
 import ./screen { Meaning, Navigation, Screen }
@@ -86,6 +86,12 @@ pub fn Session.receive(edit self, request: Str) {
     self == old self
   }
 
+  // Only a text that rewrites the past is refused, so a repeat never is.
+  claim succeeds
+    == (leads_to(request, old @latest_request) or leads_to(old @latest_request, request))
+  claim leads_to(old @latest_request, @latest_request)
+  claim if succeeds and not (old self).is_finished() { leads_to(request, @latest_request) }
+
   claim @latest_request.size >= old @latest_request.size
   claim if succeeds and not (old self).is_finished() { @latest_request.size >= request.size }
   claim if gateway.compare(old @latest_request, request) is :reply(reply)
@@ -168,19 +174,21 @@ fn Session.go_back(edit self) {
   if @exercise() is some(exercise) { @history.push(:went_back(WentBack { exercise })) }
 }
 
-// Once a request has been taken in, it changes nothing when it comes again, whatever came between.
+// Once a request has been taken in, it's accepted when it comes again, whatever came between. It
+// changes nothing, so it gets the current screen.
 pub fn repeat_is_harmless(take session: Session, request: Str, between: [Text]) -> Bool {
   claim result
 
   var current = session
   current.receive(request) catch UnrelatedRequest {} { return true }
   for other in between {
-    invariant current.is_finished() or current.latest_request.size >= request.size
+    invariant leads_to(request, current.latest_request)
+      or (current.is_finished() and leads_to(current.latest_request, request))
 
     current.receive(other) catch UnrelatedRequest {} {}
   }
 
   before = copy current
-  current.receive(request) catch UnrelatedRequest {} {}
-  current == before
+  current.receive(request) catch UnrelatedRequest {} { return false }
+  current == before and current.response() == before.response()
 }
