@@ -1,6 +1,10 @@
 // Lays a lesson out as screens.
 import json { Json }
 import ./lesson { Lesson }
+import ./presenting {
+  as_rows, line_width, one_more_line, presents, presents_exercise, presents_lesson,
+  presents_opening, shows_choices, shows_content, shows_lines,
+}
 import ./screen { Choice, Navigation, Row, Screen, frame_bytes }
 import ./wrapping
 
@@ -77,15 +81,31 @@ fn Content.room_for_rows(self, page: Int, is_last: Bool, limit: Limit) -> Int {
 // student sees the whole of what they pick.
 fn Content.rows(self, limit: Limit) -> List<Row> {
   claim if succeeds { result.size >= @lines.size + @choices.size }
+  claim if succeeds {
+    shows_content(result, @lines, @choices, line_width(@heading, @choices, limit))
+  }
 
   room = min(@room_for_rows(1, is_last: false, limit), @room_for_rows(1, is_last: true, limit))
   var rows = List<Row>()
-  for line in @lines {
+  prove room - 1 == line_width(@heading, @choices, limit)
+  for at, line in @lines {
+    invariant shows_lines(rows, @lines[..at], room - 1)
+
     pieces = wrapping.wrap(line, room - "\n".size) else fail NoRoom { text: line }
+    spec before = rows
     for piece in pieces { rows.push(:line(piece)) }
+    prove rows == before + as_rows(pieces)
+    proof one_more_line(before, pieces, @lines[..at + 1], room - 1)
   }
 
-  for at, text in @choices { rows.push(:choice(Choice { number: at + 1, text })) }
+  spec line_rows = rows
+  for at, text in @choices {
+    invariant rows.size == line_rows.size + at and rows[..line_rows.size] == line_rows
+    invariant shows_choices(rows[line_rows.size..], @choices[..at])
+
+    rows.push(:choice(Choice { number: at + 1, text }))
+  }
+
   rows
 }
 
@@ -109,6 +129,13 @@ fn Content.paginate(self, rows: [Row], limit: Limit) -> List<Screen> {
 
   claim if succeeds and rows.size > 0 { are_linked(result, @can_go_back) }
   claim if succeeds { result.flat_map(screen => screen.rows) == rows }
+  claim if succeeds {
+    every page, screen in result {
+      screen.heading == @heading
+        and not screen.rows.is_empty()
+        and screen.navigation.takes_text == (@choices.is_empty() and page + 1 == result.size)
+    }
+  }
 
   var screens = List<Screen>(), start = 0
   while start < rows.size {
@@ -141,11 +168,16 @@ fn Content.paginate(self, rows: [Row], limit: Limit) -> List<Screen> {
   screens
 }
 
-fn Content.screens(self, limit: Limit) -> List<Screen> { @paginate(@rows(limit), limit) }
+fn Content.screens(self, limit: Limit) -> List<Screen> {
+  claim if succeeds { presents(result, @heading, @lines, @choices, limit) }
+
+  @paginate(@rows(limit), limit)
+}
 
 pub fn lay_out(lesson: Lesson, limit: Limit) -> Deck {
   require lesson.exercises.all(exercise => not exercise.lines.is_empty())
-  claim if succeeds { result.limit == limit }
+  claim if succeeds { result.limit == limit and result.title == lesson.title }
+  claim if succeeds { presents_lesson(result.sections, lesson, limit) }
 
   // A gateway's text can't show an empty first reply, so the reply after one gets a stray asterisk.
   // Opening with a menu keeps that out of any answer.
@@ -158,6 +190,10 @@ pub fn lay_out(lesson: Lesson, limit: Limit) -> Deck {
 
   var sections: List<Section> = [Section { exercise: none, screens: opening.screens(limit) }]
   for at, exercise in lesson.exercises {
+    invariant sections.size == at + 1
+    invariant presents_opening(sections[0], lesson, limit)
+    invariant every done in 0..at { presents_exercise(sections[done + 1], lesson, done, limit) }
+
     heading = "Q{at + 1}/{lesson.exercises.size}"
     content = Content { heading, lines: exercise.lines, choices: exercise.choices }
     sections.push(Section { exercise: exercise.name, screens: content.screens(limit) })

@@ -16,7 +16,7 @@ spec fn joined(rows: [Text], lead_size: Int) -> [u8] {
 
 // The first row begins the line, each later one begins with the line's indentation and the mark,
 // and joining them without those gives the line back.
-spec fn shows_line(rows: [Text], line: [u8]) -> Bool {
+pub spec fn shows_line(rows: [Text], line: [u8]) -> Bool {
   lead = line[..depth(line)] + "..".bytes
   rows.size > 0
     and rows[0].starts_with(line[..depth(line)])
