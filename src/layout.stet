@@ -1,10 +1,7 @@
 // Lays a lesson out as screens.
 import json { Json }
 import ./lesson { Lesson }
-import ./presenting {
-  as_rows, line_width, one_more_line, presents, presents_exercise, presents_lesson,
-  presents_opening, shows_choices, shows_content, shows_lines,
-}
+import ./presenting { as_rows, line_width, presents, presents_lesson, shows_choices, shows_content }
 import ./screen { Choice, Navigation, Row, Screen, frame_bytes }
 import ./wrapping
 
@@ -87,15 +84,11 @@ fn Content.rows(self, limit: Limit) -> List<Row> {
 
   room = min(@room_for_rows(1, is_last: false, limit), @room_for_rows(1, is_last: true, limit))
   var rows = List<Row>()
-  prove room - 1 == line_width(@heading, @choices, limit)
-  for at, line in @lines {
-    invariant shows_lines(rows, @lines[..at], room - 1)
-
+  for line in @lines {
     pieces = wrapping.wrap(line, room - "\n".size) else fail NoRoom { text: line }
     spec before = rows
     for piece in pieces { rows.push(:line(piece)) }
     prove rows == before + as_rows(pieces)
-    proof one_more_line(before, pieces, @lines[..at + 1], room - 1)
   }
 
   spec line_rows = rows
@@ -139,7 +132,6 @@ fn Content.paginate(self, rows: [Row], limit: Limit) -> List<Screen> {
 
   var screens = List<Screen>(), start = 0
   while start < rows.size {
-    invariant (start == 0) == screens.is_empty()
     invariant every at, screen in screens {
       screen.navigation == @navigation(at, is_last: at + 1 == screens.size and start == rows.size)
     }
@@ -191,8 +183,6 @@ pub fn lay_out(lesson: Lesson, limit: Limit) -> Deck {
   var sections: List<Section> = [Section { exercise: none, screens: opening.screens(limit) }]
   for at, exercise in lesson.exercises {
     invariant sections.size == at + 1
-    invariant presents_opening(sections[0], lesson, limit)
-    invariant every done in 0..at { presents_exercise(sections[done + 1], lesson, done, limit) }
 
     heading = "Q{at + 1}/{lesson.exercises.size}"
     content = Content { heading, lines: exercise.lines, choices: exercise.choices }

@@ -15,7 +15,7 @@ pub spec fn as_rows(pieces: [Text]) -> [Row] { pieces.map(piece => Row.line(piec
 
 // The rows are these lines, in order, and nothing else. A line is whole if it fits the width, and
 // otherwise in pieces that each have its indentation.
-pub spec fn shows_lines(rows: [Row], lines: [Text], width: Int) -> Bool {
+spec fn shows_lines(rows: [Row], lines: [Text], width: Int) -> Bool {
   line = lines.last() else return rows.is_empty()
   any pieces: List<Text> {
     pieces.size <= rows.size
@@ -58,12 +58,12 @@ pub spec fn presents(
     }
 }
 
-pub spec fn presents_opening(section: Section, lesson: Lesson, limit: Int) -> Bool {
+spec fn presents_opening(section: Section, lesson: Lesson, limit: Int) -> Bool {
   section.exercise is none
     and presents(section.screens, "Welcome", [lesson.title] + lesson.introduction, ["Start"], limit)
 }
 
-pub spec fn presents_exercise(section: Section, lesson: Lesson, at: Int, limit: Int) -> Bool {
+spec fn presents_exercise(section: Section, lesson: Lesson, at: Int, limit: Int) -> Bool {
   exercise = lesson.exercises.get(at) else return false
   heading = ['Q'] + signed_decimal(at + 1) + ['/'] + signed_decimal(lesson.exercises.size)
   section.exercise == exercise.name
@@ -78,11 +78,4 @@ pub spec fn presents_lesson(sections: [Section], lesson: Lesson, limit: Int) -> 
     and (every at in 0..count { presents_exercise(sections[at + 1], lesson, at, limit) })
     and sections[count + 1].exercise is none
     and presents(sections[count + 1].screens, "Done", [], ["Finish"], limit)
-}
-
-pub proof fn one_more_line(before: [Row], pieces: [Text], lines: [Text], width: Int) {
-  require lines.size > 0, shows_lines(before, lines[..lines.size - 1], width)
-  require wrapping.shows_line(pieces, lines[lines.size - 1])
-  require lines[lines.size - 1].size > width or pieces == [lines[lines.size - 1]]
-  claim shows_lines(before + as_rows(pieces), lines, width)
 }

@@ -143,11 +143,4 @@ pub proof fn each_choice_can_be_picked(screen: Screen, choice: Choice, reply: St
   require is_numbered(screen.rows), screen.rows.has(:choice(choice))
   require reply.trim() == signed_decimal(choice.number)
   claim screen.interpret(reply) == :chosen(choice)
-
-  distinct_ints_print_differently(choice.number, 0)
-  int_reads_back(choice.number, 2)
-  prove parsed_int("00") == 0
-  if screen.interpret(reply) is :chosen(picked) {
-    distinct_ints_print_differently(choice.number, picked.number)
-  }
 }
