@@ -1,8 +1,10 @@
 // Lays a lesson out as screens.
 import json { Json }
 import ./lesson { Lesson }
-import ./presenting { as_rows, line_width, presents, presents_lesson, shows_choices, shows_content }
-import ./screen { Choice, Navigation, Row, Screen, frame_bytes }
+import ./presenting {
+  as_rows, has_way_on, line_width, presents, presents_lesson, shows_choices, shows_content,
+}
+import ./screen { Choice, Navigation, Row, Screen, frame_bytes, is_numbered }
 import ./wrapping
 
 // The program's own screens, such as the one with Finish, need this many bytes.
@@ -78,6 +80,7 @@ fn Content.room_for_rows(self, page: Int, is_last: Bool, limit: Limit) -> Int {
 // student sees the whole of what they pick.
 fn Content.rows(self, limit: Limit) -> List<Row> {
   claim if succeeds { result.size >= @lines.size + @choices.size }
+  claim if succeeds { is_numbered(result) }
   claim if succeeds {
     shows_content(result, @lines, @choices, line_width(@heading, @choices, limit))
   }
@@ -122,6 +125,10 @@ fn Content.paginate(self, rows: [Row], limit: Limit) -> List<Screen> {
 
   claim if succeeds and rows.size > 0 { are_linked(result, @can_go_back) }
   claim if succeeds { result.flat_map(screen => screen.rows) == rows }
+  claim if succeeds and is_numbered(rows) {
+    every screen in result { is_numbered(screen.rows) }
+  }
+
   claim if succeeds {
     every page, screen in result {
       screen.heading == @heading
@@ -162,6 +169,11 @@ fn Content.paginate(self, rows: [Row], limit: Limit) -> List<Screen> {
 
 fn Content.screens(self, limit: Limit) -> List<Screen> {
   claim if succeeds { presents(result, @heading, @lines, @choices, limit) }
+  claim if succeeds {
+    every screen in result { is_numbered(screen.rows) }
+  }
+
+  claim if succeeds and @lines.size + @choices.size > 0 { has_way_on(result) }
 
   @paginate(@rows(limit), limit)
 }
@@ -170,6 +182,13 @@ pub fn lay_out(lesson: Lesson, limit: Limit) -> Deck {
   require lesson.exercises.all(exercise => not exercise.lines.is_empty())
   claim if succeeds { result.limit == limit and result.title == lesson.title }
   claim if succeeds { presents_lesson(result.sections, lesson, limit) }
+
+  // Every choice has a key of its own, and no student is left with no way to go on.
+  claim if succeeds {
+    every section in result.sections {
+      has_way_on(section.screens) and every screen in section.screens { is_numbered(screen.rows) }
+    }
+  }
 
   // A gateway's text can't show an empty first reply, so the reply after one gets a stray asterisk.
   // Opening with a menu keeps that out of any answer.

@@ -79,3 +79,9 @@ pub spec fn presents_lesson(sections: [Section], lesson: Lesson, limit: Int) -> 
     and sections[count + 1].exercise is none
     and presents(sections[count + 1].screens, "Done", [], ["Finish"], limit)
 }
+
+// The last screen takes an answer, either typed or chosen.
+pub spec fn has_way_on(screens: [Screen]) -> Bool {
+  screen = screens.last() else return false
+  screen.navigation.takes_text or screen.rows.last() is some(:choice(_))
+}
