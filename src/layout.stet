@@ -2,7 +2,8 @@
 import json { Json }
 import ./lesson { Lesson }
 import ./presenting {
-  as_rows, has_way_on, line_width, presents, presents_lesson, shows_choices, shows_content,
+  as_rows, has_room, has_room_for_lesson, has_way_on, line_width, presents, presents_lesson,
+  shows_choices, shows_content,
 }
 import ./screen { Choice, Navigation, Row, Screen, frame_bytes, is_numbered }
 import ./wrapping
@@ -85,6 +86,10 @@ fn Content.rows(self, limit: Limit) -> List<Row> {
     shows_content(result, @lines, @choices, line_width(@heading, @choices, limit))
   }
 
+  claim if has_room(@heading, @lines, @choices, limit) {
+    succeeds and every row in result { row.text().size <= line_width(@heading, @choices, limit) }
+  }
+
   room = min(@room_for_rows(1, is_last: false, limit), @room_for_rows(1, is_last: true, limit))
   var rows = List<Row>()
   for line in @lines {
@@ -108,6 +113,7 @@ fn Content.rows(self, limit: Limit) -> List<Row> {
 fn count_fitting(rows: [Row], room: Int) -> Int {
   claim 0 <= result <= rows.size
   claim result == 0 or rows[..result].sum(row => row.bytes_needed()) <= room
+  claim result == rows.size or rows[..result + 1].sum(row => row.bytes_needed()) > room
 
   var used = 0
   for at, row in rows {
@@ -135,6 +141,10 @@ fn Content.paginate(self, rows: [Row], limit: Limit) -> List<Screen> {
         and not screen.rows.is_empty()
         and screen.navigation.takes_text == (@choices.is_empty() and page + 1 == result.size)
     }
+  }
+
+  claim if every row in rows { row.text().size <= line_width(@heading, @choices, limit) } {
+    succeeds
   }
 
   var screens = List<Screen>(), start = 0
@@ -174,6 +184,7 @@ fn Content.screens(self, limit: Limit) -> List<Screen> {
   }
 
   claim if succeeds and @lines.size + @choices.size > 0 { has_way_on(result) }
+  claim if has_room(@heading, @lines, @choices, limit) { succeeds }
 
   @paginate(@rows(limit), limit)
 }
@@ -182,6 +193,7 @@ pub fn lay_out(lesson: Lesson, limit: Limit) -> Deck {
   require lesson.exercises.all(exercise => not exercise.lines.is_empty())
   claim if succeeds { result.limit == limit and result.title == lesson.title }
   claim if succeeds { presents_lesson(result.sections, lesson, limit) }
+  claim if has_room_for_lesson(lesson, limit) { succeeds }
 
   // Every choice has a key of its own, and no student is left with no way to go on.
   claim if succeeds {

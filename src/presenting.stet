@@ -63,9 +63,13 @@ spec fn presents_opening(section: Section, lesson: Lesson, limit: Int) -> Bool {
     and presents(section.screens, "Welcome", [lesson.title] + lesson.introduction, ["Start"], limit)
 }
 
+spec fn exercise_heading(lesson: Lesson, at: Int) -> [u8] {
+  ['Q'] + signed_decimal(at + 1) + ['/'] + signed_decimal(lesson.exercises.size)
+}
+
 spec fn presents_exercise(section: Section, lesson: Lesson, at: Int, limit: Int) -> Bool {
   exercise = lesson.exercises.get(at) else return false
-  heading = ['Q'] + signed_decimal(at + 1) + ['/'] + signed_decimal(lesson.exercises.size)
+  heading = exercise_heading(lesson, at)
   section.exercise == exercise.name
     and presents(section.screens, heading, exercise.lines, exercise.choices, limit)
 }
@@ -84,4 +88,20 @@ pub spec fn presents_lesson(sections: [Section], lesson: Lesson, limit: Int) -> 
 pub spec fn has_way_on(screens: [Screen]) -> Bool {
   screen = screens.last() else return false
   screen.navigation.takes_text or screen.rows.last() is some(:choice(_))
+}
+
+// Each line fits the width or can be wrapped to it, and each choice fits it with its number.
+pub spec fn has_room(heading: [u8], lines: [Text], choices: [Text], limit: Int) -> Bool {
+  width = line_width(heading, choices, limit)
+  (every line in lines { line.size <= width or wrapping.can_be_wrapped(line, width) })
+    and every at, choice in choices {
+      signed_decimal(at + 1).size + ": ".size + choice.size <= width
+    }
+}
+
+pub spec fn has_room_for_lesson(lesson: Lesson, limit: Int) -> Bool {
+  has_room("Welcome", [lesson.title] + lesson.introduction, ["Start"], limit)
+    and every at, exercise in lesson.exercises {
+      has_room(exercise_heading(lesson, at), exercise.lines, exercise.choices, limit)
+    }
 }

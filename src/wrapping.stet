@@ -24,6 +24,11 @@ pub spec fn shows_line(rows: [Text], line: [u8]) -> Bool {
     and rows[0].bytes + joined(rows[1..], lead.size) == line
 }
 
+// After its indentation and the mark, each piece needs room for a character of up to 4 bytes.
+pub spec fn can_be_wrapped(line: [u8], room: Int) -> Bool {
+  depth(line) < line.size and depth(line) + "..".size + 4 <= room
+}
+
 // Returns as much of the text as fits, ending before a space unless that would waste half the room.
 // The space goes on to the next piece, where it can be seen, since it may be in a string literal.
 fn first_piece(text: Str, room: Int) -> Str {
@@ -45,9 +50,7 @@ pub fn wrap(line: Str, room: Int) -> List<Text>? {
   }
 
   claim if line.size <= room { result is some(rows) and rows == [line] }
-
-  // A character takes at most 4 bytes.
-  claim if depth(line) < line.size and depth(line) + "..".size + 4 <= room { result is not none }
+  claim if can_be_wrapped(line, room) { result is not none }
 
   if line.size <= room { return [line] }
 
