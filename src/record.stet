@@ -15,8 +15,27 @@ spec fn is_taken_back(answer: Answer, later: [Event]) -> Bool {
   later.has(:went_back(WentBack { exercise: answer.exercise }))
 }
 
+// Each answer that no later event takes back, once, in the order in which they were given.
+pub spec fn standing(history: [Event]) -> [Answer] {
+  event = history.first() else return []
+  later = history[1..]
+  if event is :answered(answer) and not is_taken_back(answer, later) {
+    [answer] + standing(later)
+  } else {
+    standing(later)
+  }
+}
+
+pub proof fn standing_after(history: [Event], event: Event) {
+  claim standing(history + [event]) == match event {
+    :answered(answer) => standing(history) + [answer]
+    :went_back(back) => standing(history).filter(answer => answer.exercise != back.exercise)
+  }
+}
+
 // Returns the answers that haven't been taken back.
 pub fn standing_answers(history: [Event]) -> List<Answer> {
+  claim result == standing(history)
   claim every at, event in history {
     if event is :answered(answer) and not is_taken_back(answer, history[at + 1..]) {
       result.has(answer)
@@ -30,7 +49,10 @@ pub fn standing_answers(history: [Event]) -> List<Answer> {
   }
 
   var answers = List<Answer>()
-  for event in history {
+  for at, event in history {
+    invariant answers == standing(history[..at])
+
+    proof standing_after(history[..at], event)
     match event {
       :answered(answer) => answers.push(answer)
       :went_back(back) => answers.retain(answer => answer.exercise != back.exercise)
