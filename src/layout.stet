@@ -1,6 +1,6 @@
 // Lays a lesson out as screens.
 import json { Json }
-import ./lesson { Lesson }
+import ./lesson { Lesson, has_distinct_names }
 import ./presenting {
   as_rows, has_room, has_room_for_lesson, has_way_on, line_width, presents, presents_lesson,
   shows_choices, shows_content,
@@ -24,6 +24,14 @@ pub type Deck {
     every screen in section.screens { screen.bytes_needed() <= @limit }
   }
   claim every at, section in @sections { are_linked(section.screens, can_go_back: at > 0) }
+  claim are_named_apart(@sections)
+
+pub spec fn are_named_apart(sections: [Section]) -> Bool {
+  every at, section in sections {
+    section.exercise is none
+      or every earlier in sections[..at] { earlier.exercise != section.exercise }
+  }
+}
 
 // More and Back are offered wherever there's a screen to go to, and nowhere else.
 fn are_linked(screens: [Screen], can_go_back: Bool) -> Bool {
@@ -38,16 +46,21 @@ data SavedDeck { title: Text, limit: Limit, sections: List<Section> }
 pub Deck is Json
 
 pub Deck is StandIn {
-  rejection = "has screens that are too large, or don't lead to each other"
+  rejection = "has screens that are too large or don't lead to each other, or repeats a name"
 
   fn stand_in(self) -> SavedDeck {
     SavedDeck { title: @title, limit: @limit, sections: @sections }
   }
 
   fn from_stand_in(take saved: SavedDeck) -> Deck? {
+    var names = Set<Text>()
     for at, section in saved.sections {
       if not section.screens.all(screen => screen.fits(saved.limit)) { return none }
       if not are_linked(section.screens, can_go_back: at > 0) { return none }
+      if section.exercise is some(name) {
+        if names.has(name) { return none }
+        names.add(name)
+      }
     }
 
     Deck { title: saved.title, limit: saved.limit, sections: saved.sections }
@@ -191,6 +204,7 @@ fn Content.screens(self, limit: Limit) -> List<Screen> {
 
 pub fn lay_out(lesson: Lesson, limit: Limit) -> Deck {
   require lesson.exercises.all(exercise => not exercise.lines.is_empty())
+  proved require has_distinct_names(lesson.exercises)
   claim if succeeds { result.limit == limit and result.title == lesson.title }
   claim if succeeds { presents_lesson(result.sections, lesson, limit) }
   claim if has_room_for_lesson(lesson, limit) { succeeds }

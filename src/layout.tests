@@ -59,6 +59,12 @@ test "a saved deck is read only if its screens fit and lead to each other" {
   expect json.try_decode<Deck>(saved.replace(`"has_more":false`, `"has_more":true`)) is none
 }
 
+test "a saved deck is refused if two exercises share a name" {
+  saved = json.encode(lay_out(lesson.parse("# T\n## a\n?\n## b\n?"), 160))
+  expect json.try_decode<Deck>(saved.replace(`"b"`, `"c"`)) is not none
+  expect json.try_decode<Deck>(saved.replace(`"b"`, `"a"`)) is none
+}
+
 table Line | text: Str {
   blank    | ""
   short    | "x = 1"

@@ -7,6 +7,13 @@ const tab_width = 4
 pub data Exercise { name: Text, lines: List<Text> = [], choices: List<Text> = [] }
 pub data Lesson { title: Text, introduction: List<Text> = [], exercises: List<Exercise> = [] }
 
+// Answers are recorded by name, so two exercises with one name would lose each other's.
+pub spec fn has_distinct_names(exercises: [Exercise]) -> Bool {
+  every at, exercise in exercises {
+    every earlier in exercises[..at] { earlier.name != exercise.name }
+  }
+}
+
 pub table Problem    | message: LogLine {
   no_title           | "a lesson has to begin with \"# \" and its title"
   no_exercises       | "the lesson has no exercises, which begin with \"## \" and a name"
@@ -54,6 +61,12 @@ type Parser {
   // The line that opened the block of code that's being read.
   fence_line_number: Int? = none,
 }
+  claim has_distinct_names(@lesson.exercises)
+  claim every exercise in @lesson.exercises { @names.has(exercise.name) }
+  // Only the exercise that's being read can still be without its question.
+  claim every at, exercise in @lesson.exercises {
+    at + 1 == @lesson.exercises.size or not exercise.lines.is_empty()
+  }
 
 fn Parser.read_line(edit self, line: Str, line_number: Int) {
   if @fence_line_number is not none {
@@ -103,6 +116,11 @@ fn showable_line(line: Str, line_number: Int) -> Text {
 }
 
 pub fn parse(source: Str) -> Lesson {
+  claim if succeeds { has_distinct_names(result.exercises) }
+  claim if succeeds {
+    every exercise in result.exercises { not exercise.lines.is_empty() }
+  }
+
   lines = source.lines()
   title_at = lines.find_where(line => not line.is_blank()) else 0
   no_title = Mistake { line_number: title_at + 1, problem: :no_title }
