@@ -1,8 +1,8 @@
 // One student's way through a lesson.
 import json { Json }
 import ./gateway { leads_to }
-import ./layout { Deck }
-import ./record { Answer, Event, Record, WentBack }
+import ./layout { Deck, Section, are_named_apart }
+import ./record { Answer, Event, Record, WentBack, standing, standing_after }
 import ./screen { Meaning, Navigation, Screen }
 
 pub type Session {
@@ -23,7 +23,16 @@ pub type Session {
   claim if @exit_pages.size < @deck.sections.size {
     @page < @deck.sections[@exit_pages.size].screens.size
   }
+  // Each exercise that's behind the student has one answer, in order, and no other has any.
+  claim answered_exercises(record.standing_answers(@history))
+    == exercise_names(@deck.sections[..@exit_pages.size])
   claim every method { @deck == old @deck and (old @history).is_prefix_of(@history) }
+
+spec fn answered_exercises(answers: [Answer]) -> [Text] { answers.map(answer => answer.exercise) }
+
+spec fn exercise_names(sections: [Section]) -> [Text] {
+  sections.filter_map(section => section.exercise)
+}
 
 pub Session is Json { is_saved = true }
 
@@ -68,6 +77,13 @@ pub fn Session.response(self) -> Text {
 }
 
 pub fn Session.record(self) -> Record {
+  claim result.lesson == @deck.title and result.history == @history
+  claim result.answers == standing(@history)
+  claim result.finished == @response().starts_with("END ")
+  claim if result.finished {
+    answered_exercises(result.answers) == exercise_names(@deck.sections)
+  }
+
   Record {
     lesson: @deck.title,
     finished: @is_finished(),
@@ -101,6 +117,9 @@ pub fn Session.receive(edit self, request: Str) {
       and follows(old self, (old self).screen().interpret(reply), self)
   }
 
+  // Whatever the request, no answer but the last is taken back or changed.
+  claim all_but_last(standing(old @history)).is_prefix_of(standing(@history))
+
   match gateway.compare(@latest_request, request) {
     :unrelated => fail UnrelatedRequest {}
     :repeat => {}
@@ -110,6 +129,8 @@ pub fn Session.receive(edit self, request: Str) {
     }
   }
 }
+
+spec fn all_but_last(answers: [Answer]) -> [Answer] { answers[..max(answers.size - 1, 0)] }
 
 // Where each kind of reply leaves the student, and what it adds to their history. Only an invalid
 // one brings up the notice.
@@ -145,6 +166,7 @@ fn Session.follow(edit self, meaning: Meaning) {
   proved require if meaning is :more { @screen().navigation.has_more }
   proved require if meaning is :back { @screen().navigation.has_back }
   claim follows(old self, meaning, self), @latest_request == old @latest_request
+  claim all_but_last(standing(old @history)).is_prefix_of(standing(@history))
 
   @was_reply_invalid = meaning is :invalid
   match meaning {
@@ -159,7 +181,11 @@ fn Session.follow(edit self, meaning: Meaning) {
 fn Session.leave_section(edit self, choice: Int?, text: Str) {
   proved require not @is_finished()
 
-  if @exercise() is some(exercise) { @history.push(:answered(Answer { exercise, choice, text })) }
+  if @exercise() is some(exercise) {
+    proof standing_after(@history, :answered(Answer { exercise, choice, text }))
+    @history.push(:answered(Answer { exercise, choice, text }))
+  }
+
   @exit_pages.push(@page)
   @page = 0
 }
@@ -171,7 +197,30 @@ fn Session.go_back(edit self) {
   }
 
   @page = @exit_pages.pop() else panic("the first screen doesn't offer Back")
-  if @exercise() is some(exercise) { @history.push(:went_back(WentBack { exercise })) }
+  if @deck.sections[@exit_pages.size].exercise is some(exercise) {
+    proof takes_back_last(@history, @deck.sections, @exit_pages.size, exercise)
+    @history.push(:went_back(WentBack { exercise }))
+  }
+}
+
+// No earlier exercise has this one's name, so going back to it takes back just its own answer.
+proof fn takes_back_last(history: [Event], sections: [Section], at: Int, exercise: Text) {
+  require 0 <= at < sections.size, sections[at].exercise == exercise, are_named_apart(sections)
+  require answered_exercises(standing(history)) == exercise_names(sections[..at + 1])
+  claim standing(history + [:went_back(WentBack { exercise })]) == all_but_last(standing(history))
+  claim answered_exercises(all_but_last(standing(history))) == exercise_names(sections[..at])
+
+  spec answers = standing(history)
+  spec kept = all_but_last(answers)
+  prove exercise_names(sections[..at + 1]) == exercise_names(sections[..at]) + [exercise]
+  prove not exercise_names(sections[..at]).has(exercise)
+  prove answers == kept + [answers[answers.size - 1]]
+  prove answers[answers.size - 1].exercise == exercise
+  prove answered_exercises(kept) == exercise_names(sections[..at])
+  prove every answer in kept { answer.exercise != exercise }
+  standing_after(history, :went_back(WentBack { exercise }))
+  filter_all(kept, answer => answer.exercise != exercise)
+  filter_join(kept, [answers[answers.size - 1]], answer => answer.exercise != exercise)
 }
 
 // Once a request has been taken in, it's accepted when it comes again, whatever came between. It

@@ -86,6 +86,28 @@ test "nothing changes a finished session" {
   expect after(["1", "1", "x", "1", each("00", "1", "y")]) == after(["1", "1", "x", "1"])
 }
 
+// The first release saved this, after the replies 1, 1, 00, 1 and a blank one.
+const first_release_session = embed "golden/first-release-session.json"
+
+test "a session that the first release saved carries on" {
+  var session = json.decode_saved<Session>(first_release_session)
+  expect session.response() == "CON Invalid\nHow?\nType answer\n00:Back"
+  session.send(["so", "1"])
+  expect session.record().finished
+  expect session.record().answers
+    == [Answer { exercise: "a", choice: 1, text: "x" }, Answer { exercise: "b", text: "so" }]
+}
+
+test "a saved session is refused if its answers aren't those of the exercises behind it" {
+  saved = json.encode(after(["1", "1"]))
+  expect json.try_decode<Session>(saved) == after(["1", "1"])
+
+  answer = `{"event":"answered","exercise":"pick","choice":1,"text":"for"}`
+  damaged = saved.replace(answer, each("", "{answer},{answer}", answer.replace("pick", "type")))
+  expect damaged != saved
+  expect json.try_decode<Session>(damaged) is none
+}
+
 table Reply | text: Str {
   one       | "1"
   two       | "2"
