@@ -43,6 +43,11 @@ Lookup is cli.Cli { session as "--session ID", data as "--data DIR" }
 
 const default_limit = 160
 
+// A student is shown a screen only once the session that it comes from has been saved.
+claim before print_response(shown) { last save_request returned saved and saved == shown }
+claim never uses Stdout except [print_response, print_screens, print_record, cli.read, cli.report]
+claim never uses files except [files.read, save_request]
+
 // Input that the program has read, and can't accept.
 type Refusal { message: Text }
 
@@ -84,6 +89,8 @@ fn decode_session(saved: [u8]) -> Session {
 // Applies the request to the saved session, or starts one, and returns what it saved. Requests for
 // one session take turns, so a repeat that overlaps its original is still seen as a repeat.
 fn save_request(lesson_path: Path, request: Request) -> Session {
+  claim if succeeds { io.update returned _ }
+
   folder = sessions_folder(request.data)
   io.make_private_folders(folder)
 
@@ -109,6 +116,10 @@ fn save_request(lesson_path: Path, request: Request) -> Session {
 
 // The gateway gets no final newline, since that would add a byte to the screen.
 fn print_response(current: Session) {
+  claim if succeeds {
+    io.printed() == current.response() or io.printed() == current.response().bytes + ['\n']
+  }
+
   ending = if Terminal.is_terminal(:output) { "\n" } else { "" }
   io.write_stdout(current.response() + ending)
 }
