@@ -76,6 +76,15 @@ test "digits that were dialed before any screen aren't read" {
   expect session.screen_text() == pick_first_page
 }
 
+test "a blank first reply looks like a repeat, and the reply after it has to be sent again" {
+  var session = new_session()
+  session.receive("")
+  session.receive("*1")
+  expect session.response() == "CON Invalid\nT\n1: Start"
+  session.receive("*1*1")
+  expect session.screen_text() == pick_first_page
+}
+
 test "an unrelated request is refused, and changes nothing" {
   var session = after(["1", "0"])
   expect session.receive("1*1") fails UnrelatedRequest {}
