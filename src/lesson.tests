@@ -53,3 +53,62 @@ test "any lines are read as a lesson or refused" (lines: List<Text>) {
   lesson = parse("# T\n## a\n" + lines.join("\n")) catch Mistake { .. } { return }
   expect lesson.exercises.all(exercise => not exercise.lines.is_empty())
 }
+
+// A line of code as it's written in the file, and as a student should see it.
+table CodeLine | written: Str    | shown: Str {
+  plain        | "x = 1"         | "x = 1"
+  spaces       | "      y()  "   | "      y()"
+  tabs         | "\t \tif é:\tz" | "        if é:   z"
+  blank        | " \t"           | ""
+  title        | "# comment"     | "# comment"
+  heading      | "## comment"    | "## comment"
+  choice       | "- 1"           | "- 1"
+}
+
+type Part = prose | indented_prose | gap | code(List<CodeLine>)
+type ChoiceCount = Int where 0 <= it <= 3
+
+// Returns the lines that the parts should be read as.
+fn write_parts(edit source: List<Text>, parts: [Part]) -> List<Text> {
+  var shown = List<Text>()
+  for at, part in parts {
+    match part {
+      :prose | :indented_prose => {
+        line: Text = if part is :prose { "Line {at}" } else { "  - line {at}" }
+        source.push(line)
+        shown.push(line)
+      }
+      :gap => source.push("")
+      :code(lines) => {
+        source.push("```python")
+        for line in lines {
+          source.push(line.written)
+          shown.push(line.shown)
+        }
+
+        source.push("```")
+      }
+    }
+  }
+
+  shown
+}
+
+test "a lesson is read as it was written, with every line in its place" (
+  introduction: List<Part>,
+  first: (List<Part>, ChoiceCount),
+  others: List<(List<Part>, ChoiceCount)>,
+  is_from_windows: Bool,
+) {
+  var source: List<Text> = ["# T"]
+  var expected = Lesson { title: "T", introduction: write_parts(edit source, introduction) }
+  for at, (parts, choice_count) in [first] + others {
+    source.push("## e{at}")
+    lines = write_parts(edit source, parts + [:prose])
+    choices = List.filled_by(choice_count, choice => "- {at}.{choice}")
+    for choice in choices { source.push("- {choice}") }
+    expected.exercises.push(Exercise { name: "e{at}", lines, choices })
+  }
+
+  expect parse(source.join(if is_from_windows { "\r\n" } else { "\n" })) == expected
+}
