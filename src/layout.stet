@@ -3,7 +3,7 @@ import json { Json }
 import ./lesson { Lesson, has_distinct_names }
 import ./presenting {
   as_rows, has_room, has_room_for_lesson, has_way_on, line_width, presents, presents_lesson,
-  shows_choices, shows_content,
+  shows_content,
 }
 import ./screen { Choice, Navigation, Row, Screen, frame_bytes, is_numbered }
 import ./wrapping
@@ -112,14 +112,7 @@ fn Content.rows(self, limit: Limit) -> List<Row> {
     prove rows == before + as_rows(pieces)
   }
 
-  spec line_rows = rows
-  for at, text in @choices {
-    invariant rows.size == line_rows.size + at and rows[..line_rows.size] == line_rows
-    invariant shows_choices(rows[line_rows.size..], @choices[..at])
-
-    rows.push(:choice(Choice { number: at + 1, text }))
-  }
-
+  for at, text in @choices { rows.push(:choice(Choice { number: at + 1, text })) }
   rows
 }
 

@@ -27,7 +27,7 @@ spec fn shows_lines(rows: [Row], lines: [Text], width: Int) -> Bool {
 }
 
 // The rows are these choices, in order, and numbered from 1.
-pub spec fn shows_choices(rows: [Row], choices: [Text]) -> Bool {
+spec fn shows_choices(rows: [Row], choices: [Text]) -> Bool {
   rows.size == choices.size and every at, row in rows {
     row is :choice(choice) and choice.number == at + 1 and choice.text == choices[at]
   }

@@ -212,15 +212,8 @@ proof fn takes_back_last(history: [Event], sections: [Section], at: Int, exercis
 
   spec answers = standing(history)
   spec kept = all_but_last(answers)
-  prove exercise_names(sections[..at + 1]) == exercise_names(sections[..at]) + [exercise]
-  prove not exercise_names(sections[..at]).has(exercise)
-  prove answers == kept + [answers[answers.size - 1]]
-  prove answers[answers.size - 1].exercise == exercise
-  prove answered_exercises(kept) == exercise_names(sections[..at])
   prove every answer in kept { answer.exercise != exercise }
   standing_after(history, :went_back(WentBack { exercise }))
-  filter_all(kept, answer => answer.exercise != exercise)
-  filter_join(kept, [answers[answers.size - 1]], answer => answer.exercise != exercise)
 }
 
 // Once a request has been taken in, it's accepted when it comes again, whatever came between. It
