@@ -2,6 +2,7 @@
 import server/scenarios {
   CommandResult, check_all_or_nothing, check_concurrent, read_file, run_command, write_file,
 }
+import ./record { Answer, Record }
 
 const quiz = "# Quiz\n## sum\nWhat is 1+2?\n- 12\n- 3\n## product\nMultiply a by b.\n"
 
@@ -112,6 +113,31 @@ test "the record has the answers and the backtracking, without the noise" with s
         + `{"event":"answered","exercise":"product","text":"a*b"}]}`
         + "\n"
     expect run_command("record --session s2").exit_code == 2
+  })
+}
+
+test "a typed answer reaches the record as it was typed" with scenarios {
+  answer = each("  return x ", "*", "**kwargs*", "0", "Print(É)", "%2A+\\n")
+  with_tool(() => {
+    send_each(["", "1", "1*1", "1*1*{answer}", "1*1*{answer}*1"])
+    printed = run_command("record --session s1 --json").stdout
+    expect json.decode<Record>(printed).answers[1] == Answer { exercise: "product", text: answer }
+  })
+}
+
+test "sessions are kept apart, even if their ids are alike" with scenarios {
+  with_tool(() => {
+    ids = ["a/b", "a%2Fb", "a_b", "A/b", "a/b "]
+    for at, id in ids {
+      for text in ["", "1", "1*1", "1*1*x{at}"] {
+        expect run_command("reply quiz.md --data d --session '{id}' --text '{text}'").exit_code == 0
+      }
+    }
+
+    for at, id in ids {
+      printed = run_command("record --data d --session '{id}' --json").stdout
+      expect json.decode<Record>(printed).answers.map(answer => answer.text) == ["12", "x{at}"]
+    }
   })
 }
 

@@ -39,3 +39,11 @@ for text in '' 1 "1*$stars" "1*$stars*1"; do
 done
 same "$(cat out)" 'END Answers saved. Asante!'
 same "$("$PROGRAM" record --session stars | sed -n 3p)" "  a: typed \"$stars\""
+
+# An answer that ends in half a character is kept, and the requests after it still continue it.
+broken=$(printf '1*a\303')
+for text in '' 1 "$broken" "$broken*1" "$broken"; do
+  "$PROGRAM" reply stars.md --session broken --text "$text" > out
+done
+same "$(cat out)" 'END Answers saved. Asante!'
+same "$("$PROGRAM" record --session broken | grep -c 'a: typed "a..*"')" 2
