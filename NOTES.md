@@ -10,10 +10,12 @@
 1. Every screen fits the byte limit, with its navigation choices included.
 2. Paging loses none of an exercise, and each line of code keeps its indentation.
 3. What I send is read against the screen that I saw. It never picks a choice that wasn't on it.
-4. A request that the gateway repeats, at once or later, never moves my lesson on twice.
+4. A request that the gateway repeats, at once or later, never moves my lesson on twice, and is never refused.
 5. My answer is recorded as I typed it, asterisks and all.
 6. Going back takes back just my last answer, and nothing is ever erased from my history.
 7. Once I've seen the next screen, my answer has been saved.
+8. The keys that my screen names are the ones that work on it.
+9. My session ends only when I finish, and then I have exactly one answer for each exercise.
 
 ## Other rules
 - A lesson opens with a Start screen and closes with a Finish screen, from which the last answer can still be changed. Nothing changes a finished session.
@@ -21,6 +23,7 @@
 - Choices are numbered through the whole exercise, and a number works only on the screen that shows it.
 - Back returns to the screen that the student came from. If that's in an earlier exercise, its answer is taken back until they answer again.
 - A reply that the screen doesn't accept, such as a blank one, shows that screen again under the heading "Invalid". It isn't recorded, and nor is paging.
+- A blank first reply leaves the gateway's text empty, so it looks like a repeat and gets no notice. The reply after it then seems to begin with an asterisk, so it's invalid and has to be sent again.
 - Spaces around a key are ignored, and those around a typed answer are kept. Bytes that aren't UTF-8 are kept as private-use characters.
 - A repeated request, even an old one, gets the current screen, since the next reply is read against that.
 - Whatever a request adds to the latest one is a single reply. Text in a session's first request answers no screen, and isn't read.

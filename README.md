@@ -57,27 +57,51 @@ A lesson is a small part of Markdown, as in [lessons/python.md](lessons/python.m
 
 ## What's proved, and what's tested
 
-These are proved for every input:
+These are proved for every input. The proofs start from a lesson that has been read, and from the
+text that's handed to a session.
 
-- No response's screen is over its session's limit, counting its navigation and the notice of an
-  invalid reply. A saved session is checked for this as it's read.
-- Each piece of a wrapped line has the line's indentation, and the pieces join up into the line.
-  Dividing rows among screens loses, repeats and reorders none. More and Back are accepted wherever
-  there's a screen to go to, and nowhere else.
-- The new reply is exactly what the gateway added to the latest request, asterisks and all.
-- A reply is read against the screen of the session's latest response, and can only pick a choice
-  that's on it. An answer goes into the history as it was typed or shown. A session's screens never
-  change.
-- A request that a session has taken in changes nothing when it comes again, whatever came between.
-- History only grows, and an answer is listed as standing exactly when the student hasn't since
-  gone back to its exercise.
+- **Screens fit.** No response's screen is over its session's limit, counting its navigation and the
+  notice of an invalid reply.
+- **Screens show the whole lesson.** The exercises come in order, each under its own name and
+  number, between the opening and the closing. An exercise's screens show its lines in order, then
+  its choices numbered from 1, and no other rows. A line that fits beside the longest navigation is
+  whole. A longer one is in pieces that each have its indentation, and join up into the line.
+- **A lesson that has room is laid out.** That's when, beside the longest navigation, each choice
+  fits, and each line either fits or has text and 6 bytes to spare after its indentation.
+- **A screen accepts what it shows.** Below its rows it names More, Back and a typed answer exactly
+  when it accepts them. More and Back are accepted wherever there's a screen to go to, and nowhere
+  else. A choice's number picks that choice, and every exercise's last screen takes an answer. A
+  lesson's own text could still look like a choice or a key.
+- **A reply is read against the latest response's screen.** The reply is exactly what the gateway
+  added to the latest request, asterisks and all, and can only pick a choice that's on that screen.
+  An answer goes into the history as it was typed or shown. A session's screens never change.
+- **A repeat is harmless.** A request that a session has taken in is accepted when it comes again,
+  whatever came between. It changes nothing, and gets the current screen. Only a text that neither
+  continues the latest request nor leads up to it is refused as unrelated.
+- **The lesson ends when it should.** A response begins with `END ` exactly when the student has left
+  the closing screen, and with `CON ` until then.
+- **The record is complete.** It has exactly one answer for each exercise that's behind the student,
+  in the lesson's order, and so one for every exercise once they've finished. Those are the answers
+  that they haven't gone back to. A request takes back at most the last one, and history only grows.
+- **Saving comes first.** A response is printed only after the update of the session's file has
+  succeeded. That the update writes the right bytes to the right file is only tested.
+
+These are checked at run time, whenever a session's file is read, and a file that fails is refused
+as damaged: its screens fit and lead to each other, its exercises have different names, the student
+is on a screen that exists, and the answers are those of the exercises behind them. An edit to the
+file that keeps to those, such as a changed line or choice number, isn't noticed.
 
 These are only tested:
 
-- Reading a lesson file, and turning its exercises into rows, in order and under the right names.
-- That a screen's last line names the navigation keys that it accepts.
-- Saving a session before its screen is printed, and reading it back, with overlapping requests,
-  kills, power cuts and a failing disk.
-- The command line and the printed record.
+- That reading a lesson file keeps its lines, indentation and choices. It's proved only that each
+  exercise has some lines, and a name of its own.
+- Where a line is cut and where a screen ends, and whether a lesson with less room is refused.
+- Saving a session and reading it back, with overlapping requests, kills, power cuts and a failing
+  disk, and reading a file that the first release saved.
+- The command line, which hands the gateway's text to its session, and what `screens` and `record`
+  print.
+
+Whole sessions are also compared with a model that reads only the screens' text, on generated
+lessons, replies and repeats.
 
 It hasn't been tried against a real gateway or handset. NOTES.md has the open questions.
