@@ -21,6 +21,25 @@ test "code keeps its indentation, its blank lines and whatever looks like a mark
   ]
 }
 
+test "backticks in a docstring don't end its block" {
+  source = "# T\n## a\n```\ndef f():\n    '''Use:\n    ```\n    f()\n\n    ```\n    '''\n```"
+  expect parse(source).exercises[0].lines
+    == ["def f():", "    '''Use:", "    ```", "    f()", "", "    ```", "    '''"]
+}
+
+test "a block that four backticks open is closed by four" {
+  source = "# T\n## a\n````\nx\n````\n- 1\n## b\n```py\ny\n```\n- 2"
+  expect parse(source).exercises == [
+    Exercise { name: "a", lines: ["x"], choices: ["1"] },
+    Exercise { name: "b", lines: ["y"], choices: ["2"] },
+  ]
+}
+
+test "a block that's left open doesn't swallow the next exercise" {
+  source = "# T\n## a\n```py\nx\n- 1\n## b\n```py\ny\n```\n- 2"
+  expect parse(source) fails Mistake { line_number: 3, problem: :unclosed_code }
+}
+
 test "a file from Windows reads the same" {
   expect parse("\u{feff}# T\r\n## a\r\n```\r\n  x\r\n```\r\n") == parse("# T\n## a\n  x")
 }
