@@ -84,8 +84,29 @@ table CodeLine | written: Str    | shown: Str {
   choice       | "- 1"           | "- 1"
 }
 
-type Part = prose | indented_prose | gap | code(List<CodeLine>)
+type FenceWidth = Int where 3 <= it <= 5
+type Depth = Int where 0 <= it <= 4
+data FenceShape { width: FenceWidth, depth: Depth, names_language: Bool }
+
+// A block can hold backticks too, if they're fewer than its own or are indented further.
+type BlockLine = ordinary(CodeLine) | fewer_backticks | deeper_backticks(FenceShape)
+
+type Part = prose | indented_prose | gap | code(FenceShape, List<BlockLine>)
 type ChoiceCount = Int where 0 <= it <= 3
+
+fn FenceShape.closing(self) -> Text { " ".repeat(@depth) + "`".repeat(@width) }
+
+fn FenceShape.opening(self) -> Text {
+  @closing() + if @names_language { "python" } else { "" }
+}
+
+fn BlockLine.written(self, fence: FenceShape) -> Text {
+  match self {
+    :ordinary(line) => line.written
+    :fewer_backticks => "`".repeat(fence.width - 1)
+    :deeper_backticks(inner) => " ".repeat(fence.depth + 1) + inner.opening()
+  }
+}
 
 // Returns the lines that the parts should be read as.
 fn write_parts(edit source: List<Text>, parts: [Part]) -> List<Text> {
@@ -98,14 +119,14 @@ fn write_parts(edit source: List<Text>, parts: [Part]) -> List<Text> {
         shown.push(line)
       }
       :gap => source.push("")
-      :code(lines) => {
-        source.push("```python")
+      :code(fence, lines) => {
+        source.push(fence.opening())
         for line in lines {
-          source.push(line.written)
-          shown.push(line.shown)
+          source.push(line.written(fence))
+          shown.push(if line is :ordinary(code) { code.shown } else { line.written(fence) })
         }
 
-        source.push("```")
+        source.push(fence.closing())
       }
     }
   }
@@ -130,4 +151,22 @@ test "a lesson is read as it was written, with every line in its place" (
   }
 
   expect parse(source.join(if is_from_windows { "\r\n" } else { "\n" })) == expected
+}
+
+test "a lesson is refused if any one of its blocks is left open" (
+  width: FenceWidth,
+  depth: Depth,
+  names_language: List<Bool>,
+) {
+  for left_open in 0..names_language.size {
+    var source = "# T\n"
+    for at, is_named in names_language {
+      fence = FenceShape { width, depth, names_language: is_named }
+      source.add("## e{at}\n{fence.opening()}\nx = {at}\n")
+      if at != left_open { source.add("{fence.closing()}\n") }
+      source.add("- {at}\n")
+    }
+
+    expect parse(source) fails Mistake { problem: :unclosed_code, .. }
+  }
 }
