@@ -54,12 +54,30 @@ fn after_marker(line: Str, marker: Str) -> Str? {
   if first_word == marker { rest else "" } else { none }
 }
 
+// A line that begins with three backticks or more, after `depth` spaces.
+type Fence { line_number: Int, depth: Int, width: Int, label: Text }
+
+fn read_fence(line: Str, line_number: Int) -> Fence? {
+  unindented = line.trim_start()
+  label = unindented.trim_start_chars("`")
+  width = unindented.size - label.size
+  if width < 3 { return none }
+  Fence { line_number, depth: line.size - unindented.size, width, label: label.trim() }
+}
+
+// Backticks that are fewer than the opening ones, or are indented further, belong to the code.
+fn Fence.encloses(self, other: Fence) -> Bool { other.width < @width or other.depth > @depth }
+
+fn Fence.unclosed(self) -> Mistake {
+  Mistake { line_number: @line_number, problem: :unclosed_code }
+}
+
 type Parser {
   lesson: Lesson,
   names: Set<Text> = Set(),
   exercise_line_number: Int = 0,
   // The line that opened the block of code that's being read.
-  fence_line_number: Int? = none,
+  opening: Fence? = none,
 }
   claim has_distinct_names(@lesson.exercises)
   claim every exercise in @lesson.exercises { @names.has(exercise.name) }
@@ -69,15 +87,25 @@ type Parser {
   }
 
 fn Parser.read_line(edit self, line: Str, line_number: Int) {
-  if @fence_line_number is not none {
-    if line.trim() == "```" { @fence_line_number = none } else { @add_text(line, line_number) }
-  } else if line.trim().starts_with("```") {
-    @fence_line_number = line_number
+  if @opening is some(opening) {
+    @read_code(opening, line, line_number)
+  } else if read_fence(line, line_number) is some(fence) {
+    @opening = fence
   } else if after_marker(line, "##") is some(name) {
     @start_exercise(name.trim(), line_number)
   } else if after_marker(line, "-") is some(choice) {
     @add_choice(choice, line_number)
   } else if not line.is_empty() {
+    @add_text(line, line_number)
+  }
+}
+
+fn Parser.read_code(edit self, opening: Fence, line: Str, line_number: Int) {
+  if read_fence(line, line_number) is some(fence) and not opening.encloses(fence) {
+    // Only an opening fence has a label, so this one begins the next block.
+    if not fence.label.is_empty() { fail opening.unclosed() }
+    @opening = none
+  } else {
     @add_text(line, line_number)
   }
 }
@@ -131,10 +159,7 @@ pub fn parse(source: Str) -> Lesson {
   var parser = Parser { lesson: Lesson { title: title.trim() } }
   for at in title_at + 1..lines.size { parser.read_line(showable_line(lines[at], at + 1), at + 1) }
 
-  if parser.fence_line_number is some(line_number) {
-    fail Mistake { line_number, problem: :unclosed_code }
-  }
-
+  if parser.opening is some(opening) { fail opening.unclosed() }
   parser.end_exercise()
   if parser.lesson.exercises.is_empty() {
     fail Mistake { line_number: lines.size, problem: :no_exercises }
