@@ -40,6 +40,11 @@ test "a block that's left open doesn't swallow the next exercise" {
   expect parse(source) fails Mistake { line_number: 3, problem: :unclosed_code }
 }
 
+test "code on the line that opens a block is refused, and not dropped" {
+  code = each("```x = 1\nprint(x)\n```", "```print(1)\nprint(2)\n```")
+  expect parse("# T\n## a\nWhat prints?\n{code}\n- 1") fails Mistake { line_number: 4, .. }
+}
+
 test "a file from Windows reads the same" {
   expect parse("\u{feff}# T\r\n## a\r\n```\r\n  x\r\n```\r\n") == parse("# T\n## a\n  x")
 }
