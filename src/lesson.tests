@@ -175,3 +175,33 @@ test "a lesson is refused if any one of its blocks is left open" (
     expect parse(source) fails Mistake { problem: :unclosed_code, .. }
   }
 }
+
+table Markup | text: Str {
+  nothing    | ""
+  indent     | "  "
+  fence      | "```"
+  language   | "```python "
+  title      | "# "
+  heading    | "## "
+  choice     | "- "
+}
+
+type LooseLine = bare_fence | marked(Markup, Markup)
+type LooseLines = List<LooseLine> where it.size <= 6
+
+test "however it's marked up, code is either in the lesson or refused" (lines: LooseLines) {
+  var source = "# T\n## a\n?\n", statements = List<Text>()
+  for at, line in lines {
+    match line {
+      :bare_fence => source.add("```\n")
+      :marked(before, after) => {
+        statements.push("f({at})")
+        source.add("{before.text}f({at}){after.text}\n")
+      }
+    }
+  }
+
+  lesson = parse(source) catch Mistake { .. } { return }
+  kept = lesson.exercises.flat_map(exercise => [exercise.name] + exercise.lines + exercise.choices)
+  for statement in statements { expect kept.any(text => text.contains(statement)) }
+}
