@@ -53,7 +53,8 @@ A lesson is a small part of Markdown, as in [lessons/python.md](lessons/python.m
 - `# Title` comes first, and any text after it goes on the opening screen.
 - `## name` begins an exercise, and is its name in the record.
 - Code goes between lines of three backticks or more. The closing line needs at least as many as the
-  opening one, and can't be indented further, so code can have backticks of its own.
+  opening one, and can't be indented further, so code can have backticks of its own. Only a
+  language's name, which isn't shown, can follow the opening backticks.
 - `- text` is a choice. Choices come last, and an exercise with none takes a typed answer.
 
 ## What's proved, and what's tested

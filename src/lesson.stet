@@ -2,6 +2,9 @@
 
 const tab_width = 4
 
+// What a language's name is made of, as in python3, c++ or objective-c.
+const language_chars = ascii_set_where(c => c.is_letter() or c.is_digit() or "+#-_".has(c))
+
 // The lines of an exercise are its prose and its code together, each with its indentation. An
 // exercise with no choices takes a typed answer.
 pub data Exercise { name: Text, lines: List<Text> = [], choices: List<Text> = [] }
@@ -24,6 +27,7 @@ pub table Problem    | message: LogLine {
   stray_choice       | "a choice has to be inside an exercise"
   text_after_choices | "an exercise's choices have to come last"
   unclosed_code      | "this block of code is never closed"
+  text_on_fence      | "only a language's name can follow the backticks, and code goes below"
   control_character  | "a phone can't show the control character in this line"
 }
 
@@ -90,7 +94,7 @@ fn Parser.read_line(edit self, line: Str, line_number: Int) {
   if @opening is some(opening) {
     @read_code(opening, line, line_number)
   } else if read_fence(line, line_number) is some(fence) {
-    @opening = fence
+    @open_code(fence)
   } else if after_marker(line, "##") is some(name) {
     @start_exercise(name.trim(), line_number)
   } else if after_marker(line, "-") is some(choice) {
@@ -98,6 +102,15 @@ fn Parser.read_line(edit self, line: Str, line_number: Int) {
   } else if not line.is_empty() {
     @add_text(line, line_number)
   }
+}
+
+// The label isn't shown, so any code in it would be lost.
+fn Parser.open_code(edit self, take fence: Fence) {
+  if not fence.label.trim_chars(language_chars).is_empty() {
+    fail Mistake { line_number: fence.line_number, problem: :text_on_fence }
+  }
+
+  @opening = fence
 }
 
 fn Parser.read_code(edit self, opening: Fence, line: Str, line_number: Int) {

@@ -42,7 +42,15 @@ test "a block that's left open doesn't swallow the next exercise" {
 
 test "code on the line that opens a block is refused, and not dropped" {
   code = each("```x = 1\nprint(x)\n```", "```print(1)\nprint(2)\n```")
-  expect parse("# T\n## a\nWhat prints?\n{code}\n- 1") fails Mistake { line_number: 4, .. }
+  expect parse("# T\n## a\nWhat prints?\n{code}\n- 1") fails Mistake {
+    line_number: 4,
+    problem: :text_on_fence,
+  }
+}
+
+test "a block can name its language" {
+  language = each("python3", " js", "C++", "c#", "objective-c")
+  expect parse("# T\n## a\n```{language}\nx\n```").exercises[0].lines == ["x"]
 }
 
 test "a file from Windows reads the same" {
