@@ -28,6 +28,15 @@ test "code keeps its indentation at the top of a screen, and choices keep their 
   ]
 }
 
+test "code that was pasted with no-break spaces keeps its indentation when it's cut" {
+  indent = "\u{a0}".repeat(4)
+  pasted = lesson.parse("# T\n## a\nif x:\n{indent}total = price * count + tax * count")
+  expect exercise_screens(pasted.exercises[0], 56) == [
+    "Q1/1\nif x:\n    total = price * count +\n0:More 00:Back",
+    "Q1/1\n    .. tax * count\nType answer\n00:Back",
+  ]
+}
+
 test "an exercise that just fits takes one screen" {
   exercise = Exercise { name: "a", lines: ["Is it odd?"], choices: ["yes", "no"] }
   size = "Invalid\nIs it odd?\n1: yes\n2: no\n00:Back".size
