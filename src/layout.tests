@@ -1,3 +1,4 @@
+import unicode
 import ./lesson { Exercise }
 
 fn exercise_screens(exercise: Exercise, limit: Limit) -> List<Text> {
@@ -113,4 +114,32 @@ test "a student who pages through sees the whole exercise, within the limit" (
   }
 
   expect seen == exercise.lines + List.filled_by(choice_count, at => "{at + 1}: option {at}")
+}
+
+table Space   | text: Str {
+  plain       | " "
+  tab         | "\t"
+  no_break    | "\u{a0}"
+  en          | "\u{2002}"
+  narrow      | "\u{202f}"
+  ideographic | "\u{3000}"
+}
+
+type Indentation = List<Space> where it.size <= 4
+
+fn visible_depth(row: Str) -> Int {
+  unicode.split_prefix_where(row, char => char.is_space()).0.char_count()
+}
+
+test "whatever a file's code is indented with, every piece lines up with its block" (
+  indentation: Indentation,
+) {
+  indent = indentation.map(space => space.text + "").join("")
+  source = "# T\n## a\n```\n{indent}x\n{indent}{"x + ".repeat(50)}x\n```"
+  rows = exercise_screens(lesson.parse(source).exercises[0], 60)
+    .flat_map(screen => screen.lines().map(row => row + ""))
+    .filter(row => row.has('x') or row.contains(".."))
+
+  expect rows.size > 2 and visible_depth(rows[0]) >= indentation.size
+  for row in rows { expect visible_depth(row) == visible_depth(rows[0]) }
 }
