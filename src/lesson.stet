@@ -1,4 +1,5 @@
 // Reads a lesson file, whose format is a small part of Markdown.
+import unicode
 
 const tab_width = 4
 
@@ -48,6 +49,12 @@ fn expand_tabs(line: Str) -> Text {
   }
 
   expanded
+}
+
+// Pasted code may be indented with no-break spaces, and wrapping repeats only plain ones.
+fn with_plain_indentation(line: Str) -> Text {
+  (indent, text) = unicode.split_prefix_where(line, char => char.is_space())
+  if text.is_empty() { "" } else { " ".repeat(indent.char_count()) + text }
 }
 
 // Returns what follows a marker such as "##", if the line begins with it as a whole word.
@@ -153,7 +160,7 @@ fn Parser.add_choice(edit self, choice: Str, line_number: Int) {
 fn showable_line(line: Str, line_number: Int) -> Text {
   expanded = expand_tabs(line.trim_end())
   if expanded.has_controls() { fail Mistake { line_number, problem: :control_character } }
-  expanded
+  with_plain_indentation(expanded)
 }
 
 pub fn parse(source: Str) -> Lesson {

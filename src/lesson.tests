@@ -87,14 +87,16 @@ test "any lines are read as a lesson or refused" (lines: List<Text>) {
 }
 
 // A line of code as it's written in the file, and as a student should see it.
-table CodeLine | written: Str    | shown: Str {
-  plain        | "x = 1"         | "x = 1"
-  spaces       | "      y()  "   | "      y()"
-  tabs         | "\t \tif é:\tz" | "        if é:   z"
-  blank        | " \t"           | ""
-  title        | "# comment"     | "# comment"
-  heading      | "## comment"    | "## comment"
-  choice       | "- 1"           | "- 1"
+table CodeLine | written: Str     | shown: Str {
+  plain        | "x = 1"          | "x = 1"
+  spaces       | "      y()  "    | "      y()"
+  tabs         | "\t \tif é:\tz"  | "        if é:   z"
+  blank        | " \t"            | ""
+  pasted       | "\u{a0} \u{a0}z" | "   z"
+  pasted_blank | "\u{a0}"         | ""
+  title        | "# comment"      | "# comment"
+  heading      | "## comment"     | "## comment"
+  choice       | "- 1"            | "- 1"
 }
 
 type FenceWidth = Int where 3 <= it <= 5
