@@ -8,6 +8,10 @@ test "each piece of a long line has its indentation" {
 
 test "spaces at a cut stay visible" { expect wrap(`x = "ab   cd"`, 11) == [`x = "ab`, `..   cd"`] }
 
+test "a long run of spaces at a cut stays visible too" {
+  expect wrap(`s = "a         b"`, 14) == [`s = "a`, `..         b"`]
+}
+
 test "a character is never cut in two" { expect wrap("ééé", 5) == ["éé", "..é"] }
 
 test "indentation that leaves no room is refused, and not dropped" {
