@@ -35,3 +35,19 @@ test "the rows join up into the line again" (depth: Depth, spare: Spare, words: 
 
   expect joined == line
 }
+
+type Gap = Int where 1 <= it <= 24
+
+test "spaces end a piece only if it has nothing else" (
+  depth: Depth,
+  spare: Spare,
+  words: List<(Gap, Char)>,
+) {
+  indent = " ".repeat(depth)
+  var line = indent + "x"
+  for (gap, char) in words { line.add(" ".repeat(gap) + "{char}x") }
+  for row in wrap(line, depth + spare) else panic("there was room") {
+    piece = row.trim_prefix(indent + "..")
+    expect not piece.ends_with(" ") or piece == " ".repeat(piece.size)
+  }
+}
