@@ -28,7 +28,7 @@
 - A repeated request, even an old one, gets the current screen, since the next reply is read against that.
 - Whatever a request adds to the latest one is a single reply. Text in a session's first request answers no screen, and isn't read.
 - A session keeps the lesson and the limit that it began with. Session files are never removed.
-- A line is cut only if it's too long for a screen of its own beside the longest navigation. Each later piece has its indentation and `..`, and spaces at the cut begin that piece.
+- A line is cut only if it's too long for a screen of its own beside the longest navigation. Each later piece has its indentation and `..`, and spaces at the cut begin that piece. A run of spaces that fills a piece has nothing after it to show its length.
 - A lesson is refused if a choice doesn't fit on one screen, or a line's indentation leaves no room for its text. The limit can't be below 32 bytes, which the program's own screens need.
 - Tabs become spaces, at stops of 4, and any other kind of space in a line's indentation becomes a plain one. Spaces at the end of a line are dropped, and so are blank lines outside code. Other control characters are refused.
 - A response ends with a newline only on a terminal, so that the gateway gets no extra byte.

@@ -29,8 +29,8 @@ pub spec fn can_be_wrapped(line: [u8], room: Int) -> Bool {
   depth(line) < line.size and depth(line) + "..".size + 4 <= room
 }
 
-// Returns as much of the text as fits, ending before a space unless that would waste half the room.
-// The space goes on to the next piece, where it can be seen, since it may be in a string literal.
+// Returns as much of the text as fits, and cuts a word only to avoid wasting half the room. Spaces
+// at the cut go on to the next piece, where they can be seen, as they may be in a string literal.
 fn first_piece(text: Str, room: Int) -> Str {
   claim result.size <= max(room, 0), text.starts_with(result)
   claim if room >= 4 and text.size > 0 { result.size > 0 }
@@ -38,8 +38,9 @@ fn first_piece(text: Str, room: Int) -> Str {
   if text.size <= room { return text }
   longest = text.first_bytes(room)
   (before_space, _) = longest.cut_last(' ')
-  words = before_space.trim_end()
-  if words.size > room / 2 { text.first_bytes(words.size) } else { longest }
+  words = before_space.trim_end_chars(" ")
+  would_hide_spaces = longest.ends_with(" ") and not words.is_empty()
+  if words.size > room / 2 or would_hide_spaces { text.first_bytes(words.size) } else { longest }
 }
 
 // Returns rows of at most `room` bytes, each of which has the line's indentation, or none if that
