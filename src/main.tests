@@ -187,6 +187,15 @@ test "a session's id can't choose a file, and any text is taken as text" with sc
   })
 }
 
+test "a session's id can begin with a dash" with scenarios {
+  id = each("-Kx3_a9", "--help", "--text", "--")
+  with_tool(() => {
+    expect run_command("reply quiz.md --session {id} --text ''") == responds(welcome)
+    expect run_command("reply quiz.md --session {id} --text 1") == responds(sum)
+    expect run_command("record --session {id}").stdout.starts_with("Quiz (not finished)")
+  })
+}
+
 test "two requests at once act as if one came after the other" with scenarios {
   with_tool(() => {
     send_each(["", "1"])
