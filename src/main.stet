@@ -18,19 +18,17 @@ data Preview {
 }
 
 data Request {
-  session: SessionId,            // the gateway's id for the session
+  session: cli.AnyText,          // the gateway's id for the session
   text: cli.AnyText,             // all of the replies so far, joined by asterisks
   limit: Limit = default_limit,  // the most bytes on one screen of a new session
   data: cli.File?,               // where sessions are kept (./sessions by default)
-}
+} where not session.text().is_empty(), "--session can't be empty"
 
 data Lookup {
-  session: SessionId,  // the gateway's id for the session
-  data: cli.File?,     // where sessions are kept (./sessions by default)
-  json: Bool,          // print the record as JSON
-}
-
-type SessionId = Text where not it.is_empty(), "can't be empty"
+  session: cli.AnyText,  // the gateway's id for the session
+  data: cli.File?,       // where sessions are kept (./sessions by default)
+  json: Bool,            // print the record as JSON
+} where not session.text().is_empty(), "--session can't be empty"
 
 Command is cli.Cli
 Preview is cli.Cli { limit as "--limit BYTES" }
@@ -78,7 +76,7 @@ fn sessions_folder(data: cli.File?) -> Path {
 }
 
 // The id comes from the network, and encoding it makes any id one plain file name.
-fn session_path(folder: Path, id: SessionId) -> Path { "{folder}/{id.percent_encode()}.json" }
+fn session_path(folder: Path, id: Str) -> Path { "{folder}/{id.percent_encode()}.json" }
 
 fn decode_session(saved: [u8]) -> Session {
   json.decode_saved<Session>(saved) catch e {
@@ -95,7 +93,7 @@ fn save_request(lesson_path: Path, request: Request) -> Session {
   io.make_private_folders(folder)
 
   var updated: Session? = none
-  io.update(session_path(folder, request.session), contents => {
+  io.update(session_path(folder, request.session.text()), contents => {
     var current = if contents is some(saved) {
       decode_session(saved)
     } else {
@@ -125,7 +123,7 @@ fn print_response(current: Session) {
 }
 
 fn print_record(lookup: Lookup) {
-  saved = io.read(session_path(sessions_folder(lookup.data), lookup.session))
+  saved = io.read(session_path(sessions_folder(lookup.data), lookup.session.text()))
   record = decode_session(saved).record()
   io.write_stdout(if lookup.json { json.encode(record) + "\n" } else { record.report() })
 }
