@@ -50,6 +50,8 @@ claim never uses files except [files.read, save_request]
 type Refusal { message: Text }
 
 fn load_deck(path: Path, limit: Limit) -> Deck {
+  claim if succeeds { result.limit == limit }
+
   parsed = lesson.parse(io.read_text(path)) catch lesson.Mistake(mistake) {
     fail Refusal { message: "line {mistake.line_number} of the lesson: {mistake.problem.message}" }
   }
@@ -88,6 +90,7 @@ fn decode_session(saved: [u8]) -> Session {
 // one session take turns, so a repeat that overlaps its original is still seen as a repeat.
 fn save_request(lesson_path: Path, request: Request) -> Session {
   claim if succeeds { io.update returned _ }
+  claim before load_deck(_, limit) { limit == request.limit }
 
   folder = sessions_folder(request.data)
   io.make_private_folders(folder)
@@ -115,7 +118,9 @@ fn save_request(lesson_path: Path, request: Request) -> Session {
 // The gateway gets no final newline, since that would add a byte to the screen.
 fn print_response(current: Session) {
   claim if succeeds {
-    io.printed() == current.response() or io.printed() == current.response().bytes + ['\n']
+    io.printed() == current.response()
+      or (io.printed() == current.response().bytes + ['\n']
+        and Terminal.is_terminal(:output) returned true)
   }
 
   ending = if Terminal.is_terminal(:output) { "\n" } else { "" }

@@ -150,6 +150,25 @@ test "a typed answer can't forge a line of the record, or control the terminal" 
   })
 }
 
+test "a new session's screens fill the limit that it was given, or else 160 bytes" with scenarios {
+  (option, limit) = each(("--limit 40", 40), ("--limit 182", 182), ("", 160))
+  with_tool(() => {
+    write_file("quiz.md", "# T\n## a\n" + "x".repeat(400) + "\n- yes")
+    expect run_command("{request("")} {option}").exit_code == 0
+    send_each(["1"])
+
+    // The notice of an invalid reply makes a screen as large as it gets.
+    expect send("1*9").stdout.size == "CON ".size + limit
+  })
+}
+
+test "a response ends with a newline only on a terminal" with scenarios {
+  with_tool(() => {
+    expect send("") == responds(welcome)
+    expect run_command(request(""), has_terminal: true) == responds(welcome + "\n")
+  })
+}
+
 test "a new lesson file or limit reaches only new sessions" with scenarios {
   with_tool(() => {
     send_each([""])
