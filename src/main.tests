@@ -127,7 +127,9 @@ test "a typed answer reaches the record as it was typed" with scenarios {
 
 test "sessions are kept apart, even if their ids are alike" with scenarios {
   with_tool(() => {
-    ids = ["a/b", "a%2Fb", "a_b", "A/b", "a/b "]
+    // These are the longest ids that always fit a file's name, and each differs at one end.
+    long = "=".repeat(82)
+    ids: List<Text> = ["a/b", "a%2Fb", "a_b", "A/b", "a/b ", long + "=", long + "/", "/" + long]
     for at, id in ids {
       for text in ["", "1", "1*1", "1*1*x{at}"] {
         expect run_command("reply quiz.md --data d --session '{id}' --text '{text}'").exit_code == 0
