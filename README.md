@@ -13,7 +13,8 @@ Preview every screen of a lesson. The limit is 160 bytes unless you give one.
     pager screens lessons/python.md --limit 140
 
 Run `reply` for each of the gateway's requests, and send back what it prints: `CON ` and a screen,
-or `END ` once the lesson is over. Pass the text as one argument, and never through a shell.
+or `END ` once the lesson is over. Pass the text as one argument, and never through a shell. If it
+fails, repeat that request or end the call, since the next one would look like a single long reply.
 
     pager reply lessons/python.md --session demo --text ''
     pager reply lessons/python.md --session demo --text '1'
@@ -63,7 +64,8 @@ These are proved for every input. The proofs start from a lesson that has been r
 text that's handed to a session.
 
 - **Screens fit.** No response's screen is over its session's limit, counting its navigation and the
-  notice of an invalid reply.
+  notice of an invalid reply. A lesson is laid out for the limit of the request that loads it, and
+  nothing is printed after a response, except a newline on a terminal.
 - **Screens show the whole lesson.** The exercises come in order, each under its own name and
   number, between the opening and the closing. An exercise's screens show its lines in order, then
   its choices numbered from 1, and no other rows. A line that fits beside the longest navigation is
@@ -100,8 +102,8 @@ These are only tested:
 - Where a line is cut and where a screen ends, and whether a lesson with less room is refused.
 - Saving a session and reading it back, with overlapping requests, kills, power cuts and a failing
   disk, and reading a file that the first release saved.
-- The command line, which hands the gateway's text to its session, and what `screens` and `record`
-  print.
+- The command line, which finds a session by its id, hands it the gateway's text and has the default
+  limit, and what `screens` and `record` print.
 
 Whole sessions are also compared with a model that reads only the screens' text, on generated
 lessons, replies and repeats.
