@@ -1,25 +1,21 @@
 # Notes
 
 ## Open questions
-- **Which gateway?** The spec names none. The program follows the usual USSD convention: a session id, the replies so far as one text, and a response that begins with `CON ` or `END `.
-- **What does the limit count?** It counts the screen's UTF-8 bytes, without the `CON ` or `END ` that the gateway strips. A network that counts GSM characters charges two for each of `[]{}|\^~`, and sends far less of a screen with a character outside its alphabet, so such lessons need a lower limit.
-- **Are answers marked?** The spec asks only for a record, so a lesson has no correct answers.
-- **Does a student who dials again carry on?** No. A new session id starts the lesson again, and the earlier session keeps its record.
-- **Does the gateway ever use an id again?** The program assumes not. A reused id looks like a late repeat, so the new caller gets the old session, even under another lesson, and is told "Answers saved" if it had finished. On a disk that ignores case, ids mustn't differ only in case either. The alternative is to expire sessions, which needs the gateway's time limit.
-- **Does the gateway go on after a request that failed?** The program assumes that it repeats the request or hangs up. Whatever a request adds to the latest one that was saved is a single reply, so if the student is asked again, `7` and `7` are recorded as `7*7`. The text alone can't tell those apart.
-- **Should a first reply of `*1` start the lesson?** A blank first reply leaves the gateway's text empty, so it looks like a repeat and gets no notice. A `1` after it arrives as `*1`, just as if that had been typed, so it's invalid and has to be sent again. The alternative is to drop that asterisk, and so accept a typed `*1` too.
-- **Should a line that looks like a choice or a key be refused?** It's shown as it was written. So with the code `2: print(y)` above the choice `2: line 1`, a student who means the code picks the choice. Python's `...` can also pass for the rest of a cut line. The alternative is to refuse such lessons, which would rule out numbered listings.
+- **Can the gateway say when a call began?** The program takes a student's newest call to be the one whose first request reached it last. If an earlier call's first request is held up until after a later call's, or was killed before it saved anything and is then repeated, it looks like a new call and closes the later one. No answer is lost, and the student can dial again. Telling them apart needs a time or a sequence number from the gateway.
 
 ## Rules that must always hold
-1. Every screen fits the byte limit, with its navigation choices included.
+1. Every screen fits the byte limit that its call began with, with its navigation choices included.
 2. Paging loses none of an exercise, and each line of code keeps its indentation.
 3. What I send is read against the screen that I saw. It never picks a choice that wasn't on it.
 4. A request that the gateway repeats, at once or later, never moves my lesson on twice, and is never refused.
 5. My answer is recorded as I typed it, asterisks and all.
 6. Going back takes back just my last answer, and nothing is ever erased from my history.
-7. Once I've seen the next screen, my answer has been saved.
+7. Once I've seen the next screen, my answer has been saved. However my call ended, even with the program killed in the middle of a request, it's there when I carry on.
 8. The keys that my screen names are the ones that work on it.
-9. My session ends only when I finish, and then I have exactly one answer for each exercise.
+9. My call is ended only when I finish, or make a newer call for that lesson. When I finish, I have exactly one answer for each exercise.
+10. Only my newest call can move my lesson. Nothing from an earlier call does, however late, repeated or overlapping, and nothing from another student's.
+11. All of my attempts are kept.
+12. My replies don't get slower as other students are added.
 
 ## Other rules
 - A lesson opens with a Start screen and closes with a Finish screen, from which the last answer can still be changed. Nothing changes a finished session.
@@ -28,11 +24,32 @@
 - Back returns to the screen that the student came from. If that's in an earlier exercise, its answer is taken back until they answer again.
 - A reply that the screen doesn't accept, such as a blank one, shows that screen again under the heading "Invalid". It isn't recorded, and nor is paging.
 - Spaces around a key are ignored, and those around a typed answer are kept. Bytes that aren't UTF-8 are kept as private-use characters.
-- A repeated request, even an old one, gets the current screen, since the next reply is read against that.
+- A repeated request, even an old one, gets its call's current screen, since the next reply is read against that.
 - Text in a session's first request answers no screen, and isn't read.
-- A session keeps the lesson and the limit that it began with. Session files are never removed.
+- A call keeps the lesson and the limit that it began with, whatever its later requests name. Saved files are never removed.
 - A session's id is any text but an empty one. It names a file, so one of over 83 bytes may be refused, or over 250 if it's all letters and digits.
 - A line is cut only if it's too long for a screen of its own beside the longest navigation. Each later piece has its indentation and `..`, and spaces at the cut begin that piece. A run of spaces that fills a piece has nothing after it to show its length.
 - A lesson is refused if a choice doesn't fit on one screen, or a line's indentation leaves no room for its text. The limit can't be below 32 bytes, which the program's own screens need.
 - Tabs become spaces, at stops of 4, and any other kind of space in a line's indentation becomes a plain one. Spaces at the end of a line are dropped, and so are blank lines outside code. Other control characters are refused.
 - A response ends with a newline only on a terminal, so that the gateway gets no extra byte.
+- A lesson has no correct answers, so answers are recorded and not marked.
+
+### Students and attempts
+- A phone number is 7 to 15 digits, the first not 0, with an optional `+`. A `0` and exactly nine digits means `+254` and those nine. It's always printed with its `+`.
+- Each request has to name the same student as its call's first did, or none if that named none. That's checked first, even for a call that's closed. A call with no number always starts at Welcome, closes no other, and isn't in a class.
+- Lessons are the same if their titles are, byte for byte. A student's attempts at one are numbered from 1.
+- A new call opens on the Resume screen if the student's latest attempt is unfinished and its limit is no higher than the call's. Otherwise it begins a new attempt. Only the latest attempt can be carried on.
+- Carry on shows the screen that the student was on, without any "Invalid", and the attempt keeps its own screens. Restart begins the next attempt, with the lesson and limit that the call began with. Nothing on the Resume screen goes into the history.
+- A new call's first request closes the student's earlier calls for that lesson, except those that finished it. Every later request of a closed call changes nothing, and gets `END Continued in a newer call.`
+- A new call needs a lesson that can be laid out at its limit, even to carry on, since it may restart. If it's refused, it closes nothing.
+- A call whose first request failed part of the way has no record until that request is repeated. If the student has made another call for the lesson by then, it's closed.
+- A call's record is that of its whole attempt, or of the one that it was offered if it never left the Resume screen.
+- `class` needs a lesson that can be read, but uses only its title. It reports a student whose file is damaged or can't be read, lists the others, and exits with 1. That student's requests for the lesson are refused until the file is restored.
+
+### Limits
+- The gateway has to follow the usual USSD convention: a session id, the replies so far as one text, and a response that begins with `CON ` or `END `.
+- The limit counts the screen's UTF-8 bytes, without the `CON ` or `END ` that the gateway strips. A network that counts GSM characters charges two for each of `[]{}|\^~`, and sends far less of a screen with a character outside its alphabet, so such lessons need a lower limit.
+- The gateway mustn't use an id again. A reused id is taken for the old call, even under another lesson, or is refused if it names another student. On a disk that ignores case, ids mustn't differ only in case either.
+- After a request that failed, the gateway has to repeat it or hang up. Whatever a request adds to the latest one that was saved is a single reply, so if the student is asked again, `7` and `7` are recorded as `7*7`.
+- A blank first reply leaves the gateway's text empty, so it looks like a repeat and gets no notice. A `1` after it arrives as `*1`, so it's invalid and has to be sent again.
+- A line that looks like a choice or a key is shown as it was written. So with the code `2: print(y)` above the choice `2: line 1`, a student who means the code picks the choice. Python's `...` can also pass for the rest of a cut line.
