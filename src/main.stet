@@ -1,11 +1,15 @@
 // The command line, and all of the program's reading and writing.
 import cli
+import codec
 import io
 import json
+import sha256
 import system
 import ./layout { Deck, Limit }
 import ./lesson
+import ./phone { Phone }
 import ./session { Session, UnrelatedRequest }
+import ./student { Call, Stage, Student }
 
 // Shows programming exercises as phone menu screens, and records the answers.
 type Command =
@@ -20,6 +24,7 @@ data Preview {
 data Request {
   session: cli.AnyText,          // the gateway's id for the session
   text: cli.AnyText,             // all of the replies so far, joined by asterisks
+  phone: Phone?,                 // the student's number, so that they can carry on in a later call
   limit: Limit = default_limit,  // the most bytes on one screen of a new session
   data: cli.File?,               // where sessions are kept (./sessions by default)
 } where not session.text().is_empty(), "--session can't be empty"
@@ -34,7 +39,8 @@ Command is cli.Cli
 Preview is cli.Cli { limit as "--limit BYTES" }
 
 Request is cli.Cli {
-  session as "--session ID", text as "--text TEXT", limit as "--limit BYTES", data as "--data DIR"
+  session as "--session ID", text as "--text TEXT", phone as "--phone NUMBER"
+  limit as "--limit BYTES", data as "--data DIR"
 }
 
 Lookup is cli.Cli { session as "--session ID", data as "--data DIR" }
@@ -80,33 +86,85 @@ fn sessions_folder(data: cli.File?) -> Path {
 // The id comes from the network, and encoding it makes any id one plain file name.
 fn session_path(folder: Path, id: Str) -> Path { "{folder}/{id.percent_encode()}.json" }
 
-fn decode_session(saved: [u8]) -> Session {
-  json.decode_saved<Session>(saved) catch e {
-    fail Refusal { message: "the session's file is damaged: {e}" }
-  }
+// A title can be of any length, so its hash names the lesson's folder.
+fn lesson_folder(folder: Path, title: Str) -> Path {
+  "{folder}/students/{codec.hex(sha256.sha256(title))}"
 }
 
-// Applies the request to the saved session, or starts one, and returns what it saved. Requests for
-// one session take turns, so a repeat that overlaps its original is still seen as a repeat.
-fn save_request(lesson_path: Path, request: Request) -> Session {
+// Each student has a file of their own, so that a reply reads nobody else's.
+fn student_path(folder: Path, title: Str, phone: Phone) -> Path {
+  "{lesson_folder(folder, title)}/{phone.text()}.json"
+}
+
+// A call with no number is all in its session's file. A student's has only how it began there, and
+// the rest in the student's file, so that one write both begins a call and closes the others.
+type SessionFile = anonymous(Session) | named(Call)
+
+fn decode_session(saved: [u8]) -> SessionFile {
+  session = json.decode_saved<Session>(saved) catch e {
+    return :named(json.decode_saved<Call>(saved) catch _ {
+      fail Refusal { message: "the session's file is damaged: {e}" }
+    })
+  }
+
+  :anonymous(session)
+}
+
+// A request that doesn't name the same student as its call's first did.
+data WrongCaller {}
+
+fn decode_call(saved: [u8], phone: Phone) -> Call {
+  :named(call) = decode_session(saved) else fail WrongCaller {}
+  if call.phone != phone { fail WrongCaller {} }
+  call
+}
+
+fn decode_student(contents: [u8]?, title: Str, phone: Phone) -> Student {
+  saved = contents else return Student(phone, title)
+  damaged = "the file of {phone} for this lesson is damaged"
+  found = json.decode_saved<Student>(saved) catch e { fail Refusal { message: "{damaged}: {e}" } }
+  if found.phone != phone or found.lesson != title {
+    fail Refusal { message: "{damaged}: it's another student's, or another lesson's" }
+  }
+
+  found
+}
+
+fn read_if_present(path: Path) -> List<u8>? {
+  io.read(path) catch io.Error { reason: :missing, .. } { none }
+}
+
+fn load_student(folder: Path, title: Str, phone: Phone) -> Student {
+  decode_student(read_if_present(student_path(folder, title, phone)), title, phone)
+}
+
+// Applies the request to what's saved, and returns what its call then shows.
+fn save_request(lesson_path: Path, request: Request) -> Stage {
   claim if succeeds { io.update returned _ }
   claim before load_deck(_, limit) { limit == request.limit }
 
   folder = sessions_folder(request.data)
   io.make_private_folders(folder)
+  if request.phone is some(phone) {
+    update_student(folder, save_call(folder, lesson_path, request, phone), request.text.text())
+  } else {
+    :in_lesson(update_session(folder, lesson_path, request))
+  }
+}
 
+// Applies the request to the saved session, or starts one, and returns what it saved. Requests for
+// one session take turns, so a repeat that overlaps its original is still seen as a repeat.
+fn update_session(folder: Path, lesson_path: Path, request: Request) -> Session {
   var updated: Session? = none
   io.update(session_path(folder, request.session.text()), contents => {
     var current = if contents is some(saved) {
-      decode_session(saved)
+      :anonymous(found) = decode_session(saved) else fail WrongCaller {}
+      found
     } else {
       Session(load_deck(lesson_path, request.limit), request.text.text())
     }
 
-    current.receive(request.text.text()) catch UnrelatedRequest {} {
-      fail Refusal { message: "the text doesn't continue this session's earlier requests" }
-    }
-
+    current.receive(request.text.text())
     encoded = json.encode(current).into_bytes()
     updated = current
     encoded
@@ -115,8 +173,39 @@ fn save_request(lesson_path: Path, request: Request) -> Session {
   updated else panic("io.update calls its closure before it succeeds")
 }
 
+// Returns how the call began, which is saved now if this is its first request.
+fn save_call(folder: Path, lesson_path: Path, request: Request, phone: Phone) -> Call {
+  id = request.session.text()
+  var updated: Call? = none
+  io.update(session_path(folder, id), contents => {
+    call = if contents is some(saved) {
+      decode_call(saved, phone)
+    } else {
+      Call { phone, id, deck: load_deck(lesson_path, request.limit) }
+    }
+
+    encoded = json.encode(call).into_bytes()
+    updated = call
+    encoded
+  })
+
+  updated else panic("io.update calls its closure before it succeeds")
+}
+
+fn update_student(folder: Path, call: Call, text: Str) -> Stage {
+  io.make_private_folders(lesson_folder(folder, call.deck.title))
+  var stage: Stage? = none
+  io.update(student_path(folder, call.deck.title, call.phone), contents => {
+    var current = decode_student(contents, call.deck.title, call.phone)
+    stage = current.receive(call, text)
+    json.encode(current).into_bytes()
+  })
+
+  stage else panic("io.update calls its closure before it succeeds")
+}
+
 // The gateway gets no final newline, since that would add a byte to the screen.
-fn print_response(current: Session) {
+fn print_response(current: Stage) {
   claim if succeeds {
     io.printed() == current.response()
       or (io.printed() == current.response().bytes + ['\n']
@@ -127,9 +216,19 @@ fn print_response(current: Session) {
   io.write_stdout(current.response() + ending)
 }
 
+fn load_attempt(folder: Path, id: Str) -> Session {
+  match decode_session(io.read(session_path(folder, id))) {
+    :anonymous(session) => session
+    :named(call) => {
+      // As for a session that has no file, there's no record until the first request is saved.
+      attempt = load_student(folder, call.deck.title, call.phone).attempt_of(call)
+      attempt else fail io.error(session_path(folder, id), :missing)
+    }
+  }
+}
+
 fn print_record(lookup: Lookup) {
-  saved = io.read(session_path(sessions_folder(lookup.data), lookup.session.text()))
-  record = decode_session(saved).record()
+  record = load_attempt(sessions_folder(lookup.data), lookup.session.text()).record()
   io.write_stdout(if lookup.json { json.encode(record) + "\n" } else { record.report() })
 }
 
@@ -146,6 +245,9 @@ fn main() -> u8 {
   run(command) catch e {
     return match e {
       Refusal(refusal) => io.report(1, "pager: {system.unquoted_line(refusal.message)}")
+      UnrelatedRequest(_) =>
+        io.report(1, "pager: the text doesn't continue this session's earlier requests")
+      WrongCaller(_) => io.report(1, "pager: --phone doesn't match this session's first request")
       io.Error(cause) => io.report(2, "pager: {cause}")
     }
   }

@@ -238,3 +238,123 @@ test "whatever fails, an answer is saved once when the gateway tries again" with
     check_all_or_nothing(request("1*1"))
   })
 }
+
+const ann = "0712345678"
+const ben = "0722000111"
+const continued = "END Continued in a newer call."
+
+fn call_request(id: Str, text: Str, phone: Str = ann) -> Text {
+  "reply quiz.md --session {id} --text '{text}' --phone '{phone}'"
+}
+
+// Sends each of a call's requests, and returns the last one's response.
+fn dial(id: Str, texts: [Str], phone: Str = ann, options: Str = "") -> Text {
+  var response = ""
+  for text in texts {
+    outcome = run_command("{call_request(id, text, phone)} {options}")
+    expect outcome.exit_code == 0 and outcome.stderr == ""
+    response = outcome.stdout
+  }
+
+  response
+}
+
+fn recorded_answers(id: Str) -> List<Text> {
+  printed = run_command("record --session {id} --json").stdout
+  record = json.decode<Record>(printed) catch e { panic("{id} has no record: {e}") }
+  record.answers.map(answer => answer.text)
+}
+
+fn student_file(phone: Str, title: Str = "Quiz") -> Text {
+  "sessions/students/{codec.hex(sha256.sha256(title))}/{phone}.json"
+}
+
+test "a student's call goes on under any form of their number" with scenarios {
+  with_tool(() => {
+    expect dial("a", [""], "0712345678") == welcome
+    expect dial("a", ["1"], "254712345678") == sum
+    expect dial("a", ["1*2"], "+254712345678") == product
+    expect run_command(call_request("a", "2"))
+      == refused("the text doesn't continue this session's earlier requests")
+    expect run_command("record --session a").stdout
+      == "Quiz (not finished)\nAnswers:\n  sum: chose 2 \"3\"\nHistory:\n  sum: chose 2 \"3\"\n"
+  })
+}
+
+test "anything but a phone number is a wrong option" with scenarios {
+  with_tool(() => {
+    expect run_command(call_request("a", "", each("", "ann", "071234567", "-1234567"))).exit_code
+      == 2
+    expect read_file("sessions/a.json") is none
+  })
+}
+
+test "each request has to name the student that its call's first did" with scenarios {
+  with_tool(() => {
+    send_each(["", "1"])
+    _ = dial("closed", [""])
+    _ = dial("a", [""])
+    files = ["sessions/s1.json", "sessions/a.json", student_file("+254712345678")]
+    before = files.map(path => read_file(path))
+
+    wrong = each(
+      call_request("s1", "1*1"),
+      call_request("a", "1", ben),
+      call_request("closed", "1", ben),
+      "reply quiz.md --session a --text 1",
+    )
+
+    expect run_command(wrong) == refused("--phone doesn't match this session's first request")
+    expect files.map(path => read_file(path)) == before
+    expect read_file(student_file("+254722000111")) is none
+  })
+}
+
+test "a new call closes only that student's calls for the lesson of that title" with scenarios {
+  with_tool(() => {
+    send_each(["", "1"])
+    _ = dial("ben", ["", "1"], ben)
+    _ = dial("first", ["", "1", "1*2"])
+
+    // This title is too long for a file's name, and isn't a safe one.
+    write_file("quiz.md", quiz.replace("Quiz", "../Quiz".repeat(50)))
+    _ = dial("other", [""], options: "--limit 500")
+    expect dial("first", ["1*2"]) == product
+
+    write_file("copy.md", quiz)
+    expect run_command(call_request("second", "").replace("quiz.md", "copy.md")).exit_code == 0
+    expect dial("first", [each("", "1*2", "1*2*x", "unrelated")]) == continued
+    expect recorded_answers("first") == ["3"]
+
+    expect dial("other", ["1"]) == sum
+    expect dial("ben", ["1*1"], ben) == product
+    expect send("1*1") == responds(product)
+  })
+}
+
+test "a new call that's refused closes nothing" with scenarios {
+  with_tool(() => {
+    _ = dial("a", ["", "1"])
+    write_file("quiz.md", quiz + "- a choice that goes on and on")
+    expect run_command(call_request("b", "") + " --limit 40").exit_code == 1
+    expect read_file("sessions/b.json") is none
+    expect dial("a", ["1*1"]) == product
+  })
+}
+
+test "a student's damaged file is refused, and left as it is" with scenarios {
+  with_tool(() => {
+    _ = dial("a", ["", "1"])
+    _ = dial("ben", [""], ben)
+    bens = read_file(student_file("+254722000111")) else panic("Ben has called")
+    damaged = each("", "\{}", bens)
+    write_file(student_file("+254712345678"), damaged)
+
+    outcome =
+      run_command(each(call_request("a", "1*1"), call_request("b", ""), "record --session a"))
+    expect outcome.exit_code == 1 and outcome.stdout == ""
+    expect outcome.stderr.starts_with("pager: the file of +254712345678 for this lesson is damaged")
+    expect read_file(student_file("+254712345678")) == damaged
+    expect dial("ben", ["1"], ben) == sum
+  })
+}
