@@ -241,6 +241,7 @@ test "whatever fails, an answer is saved once when the gateway tries again" with
 
 const ann = "0712345678"
 const ben = "0722000111"
+const resume = "CON Resume?\n1: Carry on\n2: Restart"
 const continued = "END Continued in a newer call."
 
 fn call_request(id: Str, text: Str, phone: Str = ann) -> Text {
@@ -322,7 +323,7 @@ test "a new call closes only that student's calls for the lesson of that title" 
     expect dial("first", ["1*2"]) == product
 
     write_file("copy.md", quiz)
-    expect run_command(call_request("second", "").replace("quiz.md", "copy.md")).exit_code == 0
+    expect run_command(call_request("second", "").replace("quiz.md", "copy.md")) == responds(resume)
     expect dial("first", [each("", "1*2", "1*2*x", "unrelated")]) == continued
     expect recorded_answers("first") == ["3"]
 
@@ -356,5 +357,38 @@ test "a student's damaged file is refused, and left as it is" with scenarios {
     expect outcome.stderr.starts_with("pager: the file of +254712345678 for this lesson is damaged")
     expect read_file(student_file("+254712345678")) == damaged
     expect dial("ben", ["1"], ben) == sum
+  })
+}
+
+test "Restart takes the lesson and the limit as they were when the call began" with scenarios {
+  with_tool(() => {
+    _ = dial("a", ["", "1", "1*2"])
+    write_file("quiz.md", "# Quiz\nThis is the second edition.\n## a\nWhy?")
+    expect dial("b", [""]) == resume
+
+    write_file("quiz.md", each(quiz, "half saved"))
+    expect dial("b", ["2"], options: "--limit 40")
+      == "CON Welcome\nQuiz\nThis is the second edition.\n1: Start"
+    expect recorded_answers("a") == ["3"]
+    expect recorded_answers("b") == []
+  })
+}
+
+test "each call's record is that of the whole attempt" with scenarios {
+  with_tool(() => {
+    _ = dial("a", ["", "1", "1*1"])
+    _ = dial("b", ["", "9"])
+    expect dial("c", ["", "1", "1*00", "1*00*2"]) == product
+    expected = """
+      Quiz (not finished)
+      Answers:
+        sum: chose 2 "3"
+      History:
+        sum: chose 1 "12"
+        sum: went back
+        sum: chose 2 "3"
+
+      """
+    expect run_command("record --session {each("a", "b", "c")}") == responds(expected)
   })
 }

@@ -130,6 +130,13 @@ pub fn Session.receive(edit self, request: Str) {
   }
 }
 
+// Moves the session to a new call, whose requests so far are `request`. The student is on the same
+// screen, but has sent no reply to it in this call, so there's no notice.
+pub fn Session.carry_on(edit self, request: Str) {
+  @latest_request = request
+  @was_reply_invalid = false
+}
+
 spec fn all_but_last(answers: [Answer]) -> [Answer] { answers[..max(answers.size - 1, 0)] }
 
 // Where each kind of reply leaves the student, and what it adds to their history. Only an invalid

@@ -6,6 +6,8 @@ const sums = "# Sums\n## stars\nWrite 6 times 7.\n## half\nWhat is 8 // 2?\n- 2\
 
 const welcome = "CON Welcome\nSums\n1: Start"
 const stars = "CON Q1/2\nWrite 6 times 7.\nType answer\n00:Back"
+const half = "CON Q2/2\nWhat is 8 // 2?\n1: 2\n2: 4\n00:Back"
+const resume = "CON Resume?\n1: Carry on\n2: Restart"
 const saved = "END Answers saved. Asante!"
 const continued = "END Continued in a newer call."
 
@@ -59,6 +61,74 @@ test "a call that finished the lesson is never closed" {
   expect student == before
   expect student.answers("a") == ["42", "4"]
   expect student.answers("b") == []
+}
+
+// Their first call dropped on the second exercise, just after an invalid reply.
+fn dropped() -> Student {
+  var student = new_student()
+  _ = student.send(call("a"), ["", "1", "1*42", "1*42*9"])
+  student
+}
+
+const edited = "# Sums\nNow shorter.\n## other\nWhy?"
+
+test "Carry on shows the student's screen under its own heading, though the lesson was edited" {
+  var student = dropped()
+  expect student.send(call("b", edited), [""]) == resume
+  expect student.send(call("b", edited), ["7"]) == resume.replace("Resume?", "Invalid")
+  expect student.send(call("b", edited), ["7*1", "7*1", "7", ""]) == half
+  expect student.attempts.map(attempt => attempt.history) == [dropped().attempts[0].history]
+}
+
+test "Carry on returns to the same page, and Back takes back an earlier call's answer" {
+  var student = new_student()
+  second_page = student.send(call("a", limit: 40), ["", "1", "1*0"])
+  expect second_page == "CON Q1/2\n.. times 7.\nType answer\n00:Back"
+  expect student.send(call("b"), ["", "1"]) == second_page
+  _ = student.send(call("b"), ["1*42"])
+
+  expect student.send(call("c"), ["", "1", "1*00"]) == second_page
+  expect student.answers(each("a", "b", "c")) == []
+  expect student.attempts[0].history.size == 2
+}
+
+test "Restart begins the next attempt on the call's own lesson, and keeps the earlier one" {
+  var student = dropped()
+  expect student.send(call("b", edited, 200), ["", "2", "2"])
+    == "CON Welcome\nSums\nNow shorter.\n1: Start"
+  expect student.attempts.map(attempt => attempt.deck.limit) == [160, 200]
+  expect student.attempts[0] == dropped().attempts[0]
+  expect student.answers("a") == ["42"]
+  expect student.answers("b") == []
+}
+
+test "an attempt is offered only to a call whose limit is at least its own" {
+  var student = dropped()
+  (limit, opening) = each((159, welcome), (160, resume), (161, resume))
+  expect student.send(call("b", limit: limit), [""]) == opening
+}
+
+test "only the latest attempt is offered" {
+  var student = dropped()
+  expect student.send(call("b"), ["", "2", "2*1", "2*1*x", "2*1*x*1", "2*1*x*1*1"]) == saved
+  expect student.send(call("c"), [""]) == welcome
+  expect student.attempts.size == 3
+}
+
+test "a call that never left the Resume screen is closed, and has the attempt it was offered" {
+  var student = dropped()
+  _ = student.send(call("b"), ["", "7"])
+  expect student.send(call("c"), [""]) == resume
+  expect student.send(call("b"), [each("7*1", "7*2")]) == continued
+  expect student.send(call("c"), ["2"]) == welcome
+  expect student.answers("b") == ["42"]
+}
+
+test "a closed call stays closed when a later one finishes its attempt" {
+  var student = dropped()
+  expect student.send(call("b"), ["", "1", "1*2", "1*2*1"]) == saved
+  expect student.send(call("a"), ["1*42*9"]) == continued
+  expect student.answers("a") == ["42", "4"]
 }
 
 test "a saved student is refused if their calls don't match their attempts" {

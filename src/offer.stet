@@ -1,0 +1,33 @@
+// The Resume screen, which offers a student their unfinished attempt at the start of a call.
+import ./gateway
+import ./screen { Choice, Screen }
+import ./session { UnrelatedRequest }
+
+pub data Offer { latest_request: Text, was_reply_invalid: Bool = false }
+pub type Decision = carry_on | restart
+
+const carry_on = Choice { number: 1, text: "Carry on" }
+const restart = Choice { number: 2, text: "Restart" }
+
+fn resume_screen() -> Screen {
+  Screen { heading: "Resume?", rows: [:choice(carry_on), :choice(restart)] }
+}
+
+pub fn Offer.response(self) -> Text { "CON " + resume_screen().text(@was_reply_invalid) }
+
+// Takes in a request from the gateway, and returns what the student chose, if they did.
+pub fn Offer.receive(edit self, request: Str) -> Decision? {
+  reply = match gateway.compare(@latest_request, request) {
+    :unrelated => fail UnrelatedRequest {}
+    :repeat => return none
+    :reply(added) => added
+  }
+
+  if resume_screen().interpret(reply) is :chosen(choice) {
+    return if choice == carry_on { :carry_on } else { :restart }
+  }
+
+  @latest_request = request
+  @was_reply_invalid = true
+  none
+}
