@@ -5,8 +5,9 @@ import io
 import json
 import sha256
 import system
+import ./class
 import ./layout { Deck, Limit }
-import ./lesson
+import ./lesson { Lesson }
 import ./phone { Phone }
 import ./session { Session, UnrelatedRequest }
 import ./student { Call, Stage, Student }
@@ -16,6 +17,7 @@ type Command =
   | screens(lesson: cli.File, Preview)  // print every screen of a lesson
   | reply(lesson: cli.File, Request)  // take a gateway's request, and print the next screen
   | record(Lookup)  // print a session's answers, and where the student went back
+  | class(lesson: cli.File, Listing)  // print every student's attempts at a lesson
 
 data Preview {
   limit: Limit = default_limit,  // the most bytes on one screen
@@ -35,6 +37,11 @@ data Lookup {
   json: Bool,            // print the record as JSON
 } where not session.text().is_empty(), "--session can't be empty"
 
+data Listing {
+  data: cli.File?,  // where sessions are kept (./sessions by default)
+  json: Bool,       // print the attempts as JSON
+}
+
 Command is cli.Cli
 Preview is cli.Cli { limit as "--limit BYTES" }
 
@@ -44,24 +51,39 @@ Request is cli.Cli {
 }
 
 Lookup is cli.Cli { session as "--session ID", data as "--data DIR" }
+Listing is cli.Cli { data as "--data DIR" }
 
 const default_limit = 160
 
 // A student is shown a screen only once the session that it comes from has been saved.
 claim before print_response(shown) { last save_request returned saved and saved == shown }
-claim never uses Stdout except [print_response, print_screens, print_record, cli.read, cli.report]
+
+claim never uses Stdout except [
+  print_response,
+  print_screens,
+  print_record,
+  print_class,
+  cli.read,
+  cli.report,
+]
+
 claim never uses files except [files.read, save_request]
 
 // Input that the program has read, and can't accept.
 type Refusal { message: Text }
 
+fn Refusal.report(self) -> u8 { io.report(1, "pager: {system.unquoted_line(@message)}") }
+
+fn load_lesson(path: Path) -> Lesson {
+  lesson.parse(io.read_text(path)) catch lesson.Mistake(mistake) {
+    fail Refusal { message: "line {mistake.line_number} of the lesson: {mistake.problem.message}" }
+  }
+}
+
 fn load_deck(path: Path, limit: Limit) -> Deck {
   claim if succeeds { result.limit == limit }
 
-  parsed = lesson.parse(io.read_text(path)) catch lesson.Mistake(mistake) {
-    fail Refusal { message: "line {mistake.line_number} of the lesson: {mistake.problem.message}" }
-  }
-
+  parsed = load_lesson(path)
   layout.lay_out(parsed, limit) catch no_room {
     fail Refusal { message: "a screen of {limit} bytes has no room for \"{no_room.text}\"" }
   }
@@ -232,25 +254,68 @@ fn print_record(lookup: Lookup) {
   io.write_stdout(if lookup.json { json.encode(record) + "\n" } else { record.report() })
 }
 
-fn run(command: Command) {
+// Returns the students who have a file for the lesson, in the order of their printed numbers.
+fn list_students(folder: Path, title: Str) -> List<Phone> {
+  names = io.list_names(lesson_folder(folder, title)) catch io.Error { reason: :missing, .. } { [] }
+
+  // A save that was cut short may have left a file with another kind of name.
+  phones = names.filter_map(name => {
+    phone = try Phone.read(try name.strip_suffix(".json"))
+    if name == "{phone}.json" { phone } else { none }
+  })
+
+  phones.sorted_by(phone => phone.text())
+}
+
+// Returns the exit code, which is 1 if a student had to be left out.
+fn print_class(lesson_path: Path, listing: Listing) -> u8 {
+  folder = sessions_folder(listing.data)
+  title = load_lesson(lesson_path).title
+  var entries = List<class.Entry>(), exit_code: u8 = 0
+  for phone in list_students(folder, title) {
+    found = load_student(folder, title, phone) catch e {
+      exit_code = match e {
+        Refusal(refusal) => refusal.report()
+        io.Error(cause) => io.report(1, "pager: {cause}")
+      }
+
+      continue
+    }
+
+    entries.append(class.entries(found))
+  }
+
+  io.write_stdout(
+    if listing.json {
+      json.encode(entries) + "\n"
+    } else {
+      entries.map(entry => entry.report()).join("")
+    }
+  )
+
+  exit_code
+}
+
+fn run(command: Command) -> u8 {
   match command {
     :screens(file, preview) => print_screens(load_deck(file.path(), preview.limit))
     :reply(file, request) => print_response(save_request(file.path(), request))
     :record(lookup) => print_record(lookup)
+    :class(file, listing) => return print_class(file.path(), listing)
   }
+
+  0
 }
 
 fn main() -> u8 {
   command = cli.read<Command>("pager") catch e { return cli.report(e) }
   run(command) catch e {
-    return match e {
-      Refusal(refusal) => io.report(1, "pager: {system.unquoted_line(refusal.message)}")
+    match e {
+      Refusal(refusal) => refusal.report()
       UnrelatedRequest(_) =>
         io.report(1, "pager: the text doesn't continue this session's earlier requests")
       WrongCaller(_) => io.report(1, "pager: --phone doesn't match this session's first request")
       io.Error(cause) => io.report(2, "pager: {cause}")
     }
   }
-
-  0
 }

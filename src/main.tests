@@ -392,3 +392,87 @@ test "each call's record is that of the whole attempt" with scenarios {
     expect run_command("record --session {each("a", "b", "c")}") == responds(expected)
   })
 }
+
+test "the ticket's student carries on after a dropped call" with scenarios {
+  with_tool(() => {
+    write_file(
+      "quiz.md",
+      "# Sums\n\n## stars\nWrite 6 times 7.\n\n## half\nWhat is 8 // 2?\n- 2\n- 4\n",
+    )
+    half = "CON Q2/2\nWhat is 8 // 2?\n1: 2\n2: 4\n00:Back"
+    expect dial("a", [""]) == "CON Welcome\nSums\n1: Start"
+    expect dial("a", ["1"]) == "CON Q1/2\nWrite 6 times 7.\nType answer\n00:Back"
+    expect dial("a", ["1*6*7"], "254712345678") == half
+    expect dial("b", [""], "+254712345678") == resume
+    expect dial("a", ["1*6*7*1"]) == continued
+    expect run_command(call_request("b", "2", ben))
+      == refused("--phone doesn't match this session's first request")
+    expect dial("b", ["1"], "+254712345678") == half
+    expect run_command("class quiz.md")
+      == responds("+254712345678 attempt 1: 1/2 answered, not finished\n  stars: typed \"6*7\"\n")
+  })
+}
+
+test "class lists by number and then attempt, each with its own total" with scenarios {
+  with_tool(() => {
+    send_each(["", "1", "1*1"])
+    _ = dial("short", [""], "9999999")
+    _ = dial("long", [""], "2547123456780")
+    _ = dial("a", ["", "1", "1*1", "1*1*00", "1*1*00*2"])
+    write_file("quiz.md", "# Other\n## why\nWhy?")
+    _ = dial("other", [""], ben)
+    write_file("quiz.md", "# Quiz\n## why\nWhy?")
+    _ = dial("b", ["", "2", "2*1", "2*1*so", "2*1*so*1"])
+
+    expected = """
+      +254712345678 attempt 1: 1/2 answered, not finished
+        sum: chose 2 "3"
+      +254712345678 attempt 2: 1/1 answered, finished
+        why: typed "so"
+      +2547123456780 attempt 1: 0/2 answered, not finished
+      +9999999 attempt 1: 0/2 answered, not finished
+
+      """
+    expect run_command("class quiz.md") == responds(expected)
+  })
+}
+
+test "class --json has each record, after its phone and attempt" with scenarios {
+  with_tool(() => {
+    _ = dial("a", ["", "1", "1*1", "1*1*00", "1*1*00*2"], options: "--data d")
+    _ = dial("b", ["", "2"], options: "--data d")
+    first = run_command("record --session a --data d --json").stdout.trim()[1..] + ""
+    second = `"lesson":"Quiz","finished":false,"answers":[],"history":[]}`
+    expect run_command("class quiz.md --data d --json").stdout
+      == `[{"phone":"+254712345678","attempt":1,`
+        + first
+        + `,{"phone":"+254712345678","attempt":2,`
+        + second
+        + "]\n"
+  })
+}
+
+test "class prints nothing for a lesson with no attempts, or with no data folder" with scenarios {
+  with_tool(() => {
+    if each(false, true) { send_each(["", "1"]) }
+    expect run_command("class quiz.md") == responds("")
+    expect run_command("class quiz.md --json") == responds("[]\n")
+    expect run_command("class missing.md").exit_code == 2
+  })
+}
+
+test "class reports a damaged student, and lists the others" with scenarios {
+  with_tool(() => {
+    _ = dial("ben", [""], ben)
+    write_file(student_file("0722000111"), "not a name that the program gives a file")
+    command = each("class quiz.md", "class quiz.md --json")
+    sound = run_command(command)
+    expect sound.exit_code == 0 and sound.stdout.count("+254722000111") == 1
+
+    // The second of these makes the student's file a folder, which can't be read.
+    write_file(student_file("+254712345678") + each("", "/inside"), "\{")
+    outcome = run_command(command)
+    expect outcome.exit_code == 1 and outcome.stdout == sound.stdout
+    expect outcome.stderr.lines().size == 1 and outcome.stderr.contains("+254712345678")
+  })
+}

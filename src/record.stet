@@ -79,11 +79,16 @@ fn Event.describe(self) -> Text {
   }
 }
 
+pub fn Record.status(self) -> Str {
+  if @finished { "finished" } else { "not finished" }
+}
+
+pub fn Record.answer_lines(self) -> Text {
+  @answers.map(answer => "  {answer.describe()}\n").join("")
+}
+
 pub fn Record.report(self) -> Text {
-  status = if @finished { "finished" } else { "not finished" }
-  var report = "{@lesson} ({status})\nAnswers:\n"
-  for answer in @answers { report.add("  {answer.describe()}\n") }
-  report.add("History:\n")
+  var report = "{@lesson} ({@status()})\nAnswers:\n{@answer_lines()}History:\n"
   for event in @history { report.add("  {event.describe()}\n") }
   report
 }
