@@ -168,7 +168,7 @@ fn save_request(lesson_path: Path, request: Request) -> Stage {
   folder = sessions_folder(request.data)
   io.make_private_folders(folder)
   if request.phone is some(phone) {
-    update_student(folder, save_call(folder, lesson_path, request, phone), request.text.text())
+    save_student_request(folder, lesson_path, request, phone)
   } else {
     :in_lesson(update_session(folder, lesson_path, request))
   }
@@ -195,15 +195,31 @@ fn update_session(folder: Path, lesson_path: Path, request: Request) -> Session 
   updated else panic("io.update calls its closure before it succeeds")
 }
 
-// Returns how the call began, which is saved now if this is its first request.
-fn save_call(folder: Path, lesson_path: Path, request: Request, phone: Phone) -> Call {
+// A first request saves its call, and then the student. Their requests take turns across both
+// writes, so that their calls begin in the order in which they were saved.
+fn save_student_request(folder: Path, lesson_path: Path, request: Request, phone: Phone) -> Stage {
   id = request.session.text()
+
+  // This comes first, so that a wrong number or a wrong lesson doesn't leave a lock file.
+  deck = if read_if_present(session_path(folder, id)) is some(saved) {
+    decode_call(saved, phone).deck
+  } else {
+    load_deck(lesson_path, request.limit)
+  }
+
+  io.make_private_folders("{folder}/students")
+  _lock = io.lock("{folder}/students/{phone.text()}.lock")
+  update_student(folder, save_call(folder, id, phone, deck), request.text.text())
+}
+
+// Returns how the call began, which is saved now if this is its first request.
+fn save_call(folder: Path, id: Str, phone: Phone, deck: Deck) -> Call {
   var updated: Call? = none
   io.update(session_path(folder, id), contents => {
     call = if contents is some(saved) {
       decode_call(saved, phone)
     } else {
-      Call { phone, id, deck: load_deck(lesson_path, request.limit) }
+      Call { phone, id, deck, earlier_calls: load_student(folder, deck.title, phone).visits.size }
     }
 
     encoded = json.encode(call).into_bytes()

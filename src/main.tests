@@ -1,6 +1,8 @@
 // These tests run the real main on a simulated machine.
+import tasks
 import server/scenarios {
-  CommandResult, check_all_or_nothing, check_concurrent, read_file, run_command, write_file,
+  CommandResult, check_all_or_nothing, check_concurrent, power_loss, read_file, run_command,
+  write_file,
 }
 import ./record { Answer, Record }
 
@@ -308,6 +310,7 @@ test "each request has to name the student that its call's first did" with scena
     expect run_command(wrong) == refused("--phone doesn't match this session's first request")
     expect files.map(path => read_file(path)) == before
     expect read_file(student_file("+254722000111")) is none
+    expect read_file("sessions/students/+254722000111.lock") is none
   })
 }
 
@@ -356,6 +359,7 @@ test "a student's damaged file is refused, and left as it is" with scenarios {
     expect outcome.exit_code == 1 and outcome.stdout == ""
     expect outcome.stderr.starts_with("pager: the file of +254712345678 for this lesson is damaged")
     expect read_file(student_file("+254712345678")) == damaged
+    expect read_file("sessions/b.json") is none
     expect dial("ben", ["1"], ben) == sum
   })
 }
@@ -474,5 +478,85 @@ test "class reports a damaged student, and lists the others" with scenarios {
     outcome = run_command(command)
     expect outcome.exit_code == 1 and outcome.stdout == sound.stdout
     expect outcome.stderr.lines().size == 1 and outcome.stderr.contains("+254712345678")
+  })
+}
+
+const class_list = "class quiz.md --json"
+
+test "whatever fails, a student's call begins wholly or not at all" with scenarios {
+  with_tool(() => {
+    if each(false, true) { _ = dial("a", ["", "1", "1*2"]) }
+    check_all_or_nothing(call_request("b", ""), reads: [class_list, "record --session b"])
+  })
+}
+
+test "whatever fails, a student's reply is taken wholly or not at all" with scenarios {
+  with_tool(() => {
+    _ = dial("a", ["", "1"])
+    _ = dial("b", [""])
+    text = each("1", "2", "1*2")
+    if text == "1*2" { _ = dial("b", ["1"]) }
+    check_all_or_nothing(call_request("b", text))
+  })
+}
+
+test "however a call ended, each answer whose next screen was seen is there" with scenarios {
+  with_tool(() => {
+    _ = dial("a", ["", "1", "1*2"])
+    last = simulate(() => run_command(call_request("a", "1*2*a*b")))
+    power_loss()
+
+    screen = dial("b", ["", "1"])
+    if last.stdout.is_empty() and screen == product {
+      expect recorded_answers("b") == ["3"]
+    } else {
+      expect screen == "CON Done\n1: Finish\n00:Back"
+      expect recorded_answers("b") == ["3", "a*b"]
+    }
+  })
+}
+
+test "a call whose first request was cut short can't close a newer one" with scenarios {
+  with_tool(() => {
+    _ = dial("a", ["", "1"])
+    _ = simulate(() => run_command(call_request("b", "")))
+
+    // With no trace of the request, its repeat can't be told from a new call.
+    if read_file("sessions/b.json") is none { return }
+    expect dial("c", ["", "1"]) == sum
+    expect dial("b", [""]) == continued
+    expect dial("c", ["1*2"]) == product
+  })
+}
+
+test "a student's requests at once act as if one came after the other" with scenarios {
+  with_tool(() => {
+    _ = dial("a", ["", "1"])
+    (first, second) = each(
+      (call_request("a", "1*1"), call_request("a", "1*1")),
+      (call_request("a", "1*1"), call_request("b", "")),
+      (call_request("b", ""), call_request("a", "1*1")),
+      (call_request("b", ""), call_request("b", "")),
+      (call_request("b", ""), call_request("c", "")),
+    )
+
+    check_concurrent(first, second)
+  })
+}
+
+test "two callers who begin one session at once can't share it" with scenarios {
+  with_tool(() => {
+    other = each(call_request("s1", "", ben), request(""))
+    (first, second) = each((call_request("s1", ""), other), (other, call_request("s1", "")))
+    check_concurrent(first, second, reads: [class_list, "record --session s1"])
+  })
+}
+
+test "of three calls that begin at once, just one can go on" with scenarios {
+  with_tool(() => {
+    ids = ["a", "b", "c"]
+    openings = simulate(only: [], () => tasks.map_index(3, at => dial(ids[at], [""])))
+    expect openings.sorted() == [resume, resume, welcome]
+    expect ids.map(id => dial(id, ["1"])).sorted() == [welcome, continued, continued]
   })
 }

@@ -5,8 +5,14 @@ import ./offer { Offer }
 import ./phone { Phone }
 import ./session { Session }
 
-// What a call began with, which never changes. The deck is the lesson at the call's limit.
-pub data Call { phone: Phone, id: Text, deck: Deck }
+// What a call began with, which never changes.
+pub data Call {
+  phone: Phone,
+  id: Text,
+  deck: Deck,           // the lesson, at the call's limit
+  earlier_calls: Size,  // how many visits the student had when its first request came
+}
+
 pub Call is Json { is_saved = true }
 
 // Where a call stands among the student's. `attempt` is a position in their attempts.
@@ -57,7 +63,11 @@ pub fn Student.attempt_of(self, call: Call) -> Session? {
 
 // Takes in a request of one of this student's calls, and returns what that call then shows.
 pub fn Student.receive(edit self, call: Call, request: Str) -> Stage {
-  at = @find_visit(call.id) else return @begin_call(call, request)
+  at = @find_visit(call.id) else {
+    // If its first request was cut short, a newer call may have begun before the repeat came.
+    return if @visits.size > call.earlier_calls { :closed } else { @begin_call(call, request) }
+  }
+
   visit = @visits[at]
   if visit.is_closed { return :closed }
 

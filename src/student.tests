@@ -14,8 +14,10 @@ const continued = "END Continued in a newer call."
 fn ann() -> Phone { Phone.read("0712345678") else panic("that's a phone number") }
 fn new_student() -> Student { Student(ann(), "Sums") }
 
+// The calls are named a, b, c and so on, in the order in which they're made.
 fn call(id: Str, source: Str = sums, limit: Limit = 160) -> Call {
-  Call { phone: ann(), id, deck: layout.lay_out(lesson.parse(source), limit) }
+  deck = layout.lay_out(lesson.parse(source), limit)
+  Call { phone: ann(), id, deck, earlier_calls: Int(id[0] - 'a') }
 }
 
 // Sends each request, and returns the last one's response.
@@ -129,6 +131,16 @@ test "a closed call stays closed when a later one finishes its attempt" {
   expect student.send(call("b"), ["", "1", "1*2", "1*2*1"]) == saved
   expect student.send(call("a"), ["1*42*9"]) == continued
   expect student.answers("a") == ["42", "4"]
+}
+
+test "a call that was saved but never began is closed by one that has begun since" {
+  var student = dropped()
+  cut_short = Call { ..call("b"), id: "cut short" }
+  _ = student.send(call("b"), [""])
+
+  before = copy student
+  expect student.send(cut_short, [""]) == continued
+  expect student == before
 }
 
 test "a saved student is refused if their calls don't match their attempts" {
