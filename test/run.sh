@@ -47,3 +47,27 @@ for text in '' 1 "$broken" "$broken*1" "$broken"; do
 done
 same "$(cat out)" 'END Answers saved. Asante!'
 same "$("$PROGRAM" record --session broken | grep -c 'a: typed "a..*"')" 2
+
+# Twenty calls of one student begin at once, and then each sends a reply. Just one is still open.
+dial() { "$PROGRAM" reply "$1" --session "$2" --text "$3" --phone "${4:-0712345678}"; }
+for text in '' 1; do dial quiz.md dropped "$text" > /dev/null; done
+for text in '' 1 '1*1'; do
+  for call in $(seq 20); do dial quiz.md "call$call" "$text" > "call$call" & done
+  wait
+done
+same "$(grep -l '^END Continued in a newer call.$' call* | wc -l)" 19
+same "$(grep -l '^CON Q2/2$' call* | wc -l)" 1
+same "$("$PROGRAM" class quiz.md)" '+254712345678 attempt 1: 1/2 answered, not finished
+  a: chose 1 "yes"'
+
+# A hundred other students dial at once, and all of them are listed, in order.
+for student in $(seq 100 199); do dial quiz.md "s$student" '' "0722000$student" > /dev/null & done
+wait
+same "$("$PROGRAM" class quiz.md | sed -n 's/^+254722000\(...\) attempt 1: 0.*/\1/p')" "$(seq 100 199)"
+
+# The large lesson is carried on, and then restarted.
+for text in '' 1 '1*0'; do dial large.md first "$text" > expected; done
+for text in '' 1; do dial large.md second "$text" > out; done
+cmp expected out
+for text in '' 2; do dial large.md third "$text" > out; done
+same "$("$PROGRAM" class large.md | grep -c '0/5000 answered')" 2
