@@ -136,12 +136,16 @@ fn decode_session(saved: [u8]) -> SessionFile {
 data WrongCaller {}
 
 fn decode_call(saved: [u8], phone: Phone) -> Call {
+  claim if succeeds { result.phone == phone }
+
   :named(call) = decode_session(saved) else fail WrongCaller {}
   if call.phone != phone { fail WrongCaller {} }
   call
 }
 
 fn decode_student(contents: [u8]?, title: Str, phone: Phone) -> Student {
+  claim if succeeds { result.phone == phone and result.lesson == title }
+
   saved = contents else return Student(phone, title)
   damaged = "the file of {phone} for this lesson is damaged"
   found = json.decode_saved<Student>(saved) catch e { fail Refusal { message: "{damaged}: {e}" } }
@@ -163,6 +167,10 @@ fn load_student(folder: Path, title: Str, phone: Phone) -> Student {
 // Applies the request to what's saved, and returns what its call then shows.
 fn save_request(lesson_path: Path, request: Request) -> Stage {
   claim if succeeds { io.update returned _ }
+  claim if succeeds and request.phone is not none {
+    last update_student returned shown and shown == result
+  }
+
   claim before load_deck(_, limit) { limit == request.limit }
 
   folder = sessions_folder(request.data)
@@ -231,6 +239,8 @@ fn save_call(folder: Path, id: Str, phone: Phone, deck: Deck) -> Call {
 }
 
 fn update_student(folder: Path, call: Call, text: Str) -> Stage {
+  claim if succeeds { io.update returned _ }
+
   io.make_private_folders(lesson_folder(folder, call.deck.title))
   var stage: Stage? = none
   io.update(student_path(folder, call.deck.title, call.phone), contents => {

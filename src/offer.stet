@@ -1,5 +1,6 @@
 // The Resume screen, which offers a student their unfinished attempt at the start of a call.
 import ./gateway
+import ./layout { Limit }
 import ./screen { Choice, Screen }
 import ./session { UnrelatedRequest }
 
@@ -13,10 +14,24 @@ fn resume_screen() -> Screen {
   Screen { heading: "Resume?", rows: [:choice(carry_on), :choice(restart)] }
 }
 
-pub fn Offer.response(self) -> Text { "CON " + resume_screen().text(@was_reply_invalid) }
+pub fn Offer.response(self) -> Text {
+  claim result.starts_with("CON ")
+  claim every limit: Limit { result.size - "CON ".size <= limit }
+
+  "CON " + resume_screen().text(@was_reply_invalid)
+}
 
 // Takes in a request from the gateway, and returns what the student chose, if they did.
 pub fn Offer.receive(edit self, request: Str) -> Decision? {
+  claim fails == (gateway.compare(old @latest_request, request) is :unrelated)
+  claim if gateway.compare(old @latest_request, request) is :reply(added) {
+    succeeds
+      and (result == :carry_on) == (added.trim() == "1")
+      and (result == :restart) == (added.trim() == "2")
+  } else {
+    self == old self and (fails or result is none)
+  }
+
   reply = match gateway.compare(@latest_request, request) {
     :unrelated => fail UnrelatedRequest {}
     :repeat => return none

@@ -133,8 +133,19 @@ pub fn Session.receive(edit self, request: Str) {
 // Moves the session to a new call, whose requests so far are `request`. The student is on the same
 // screen, but has sent no reply to it in this call, so there's no notice.
 pub fn Session.carry_on(edit self, request: Str) {
+  claim carries_on(old self, self), @latest_request == request
+
   @latest_request = request
   @was_reply_invalid = false
+}
+
+// The student sees the same screen under its own heading, with the same way back and answers.
+pub spec fn carries_on(before: Session, after: Session) -> Bool {
+  after.deck == before.deck
+    and after.exit_pages == before.exit_pages
+    and after.page == before.page
+    and after.history == before.history
+    and not after.was_reply_invalid
 }
 
 spec fn all_but_last(answers: [Answer]) -> [Answer] { answers[..max(answers.size - 1, 0)] }

@@ -1,9 +1,10 @@
 // One student's attempts at one lesson, and the calls in which they made them.
 import json { Json }
+import ./gateway
 import ./layout { Deck }
 import ./offer { Offer }
 import ./phone { Phone }
-import ./session { Session }
+import ./session { Session, UnrelatedRequest, carries_on }
 
 // What a call began with, which never changes.
 pub data Call {
@@ -43,6 +44,10 @@ pub Student is Json { is_saved = true }
 pub type Stage = in_lesson(Session) | resuming(Offer) | closed
 
 pub fn Stage.response(self) -> Text {
+  claim if self is :in_lesson(attempt) { result == attempt.response() }
+  claim if self is :resuming(offer) { result == offer.response() }
+  claim if self is :closed { result == "END Continued in a newer call." }
+
   match self {
     :in_lesson(attempt) => attempt.response()
     :resuming(offer) => offer.response()
@@ -63,6 +68,68 @@ pub fn Student.attempt_of(self, call: Call) -> Session? {
 
 // Takes in a request of one of this student's calls, and returns what that call then shows.
 pub fn Student.receive(edit self, call: Call, request: Str) -> Stage {
+  claim if fails { self == old self }
+  claim keeps_attempts(old @attempts, @attempts)
+
+  // Beginning a call, and whatever is sent on the Resume screen, leave every record as it was.
+  claim if not (old self).has_call(call) or old @offer is not none {
+    every at, attempt in old @attempts { @attempts[at].history == attempt.history }
+  }
+
+  // A new call becomes the newest, which makes every other an earlier one for good.
+  claim if (old self).is_new(call) {
+    succeeds and @visits.size == old @visits.size + 1 and @visits[@visits.size - 1].id == call.id
+  }
+
+  claim @visits.size >= old @visits.size
+    and every at, visit in old @visits { @visits[at].id == visit.id }
+
+  // An earlier call is either closed, or has finished the lesson.
+  claim if (old self).is_earlier(call) {
+    self == old self
+      and (fails or result is :closed or (result is :in_lesson(attempt) and attempt.is_finished()))
+  }
+
+  // The Resume screen comes up exactly when it should, and its keys do what it says.
+  claim if (old self).is_new(call) {
+    if old @attempts.last() is some(latest)
+        and not latest.is_finished()
+        and latest.deck.limit <= call.deck.limit {
+      succeeds and result is :resuming(_) and @attempts == old @attempts
+    } else {
+      succeeds
+        and result is :in_lesson(_)
+        and @attempts == old @attempts + [Session(call.deck, request)]
+    }
+  }
+
+  claim if (old self).is_newest(call)
+      and old @offer is some(offer)
+      and gateway.compare(offer.latest_request, request) is :reply(reply) {
+    succeeds and match result {
+      :in_lesson(attempt) if reply.trim() == "1" => @attempts.size == old @attempts.size
+        and attempt.latest_request == request
+        and carries_on(old @attempts[old @attempts.size - 1], attempt)
+      :in_lesson(attempt) => reply.trim() == "2"
+        and @attempts == old @attempts + [attempt]
+        and attempt == Session(call.deck, request)
+      :resuming(_) => reply.trim() != "1" and reply.trim() != "2" and @attempts == old @attempts
+      :closed => false
+    }
+  }
+
+  // The student is shown the attempt that's kept, and not a copy that has gone further.
+  claim if succeeds and result is :in_lesson(attempt) { @attempts.has(attempt) }
+
+  // A call's screens go on fitting its limit, whichever call this request is from.
+  claim if (old self).fits(call) {
+    @fits(call) and (fails or result.response().size - "CON ".size <= call.deck.limit)
+  }
+
+  claim every other: Call {
+    if other.id != call.id and (old self).fits(other) { @fits(other) }
+  }
+
   at = @find_visit(call.id) else {
     // If its first request was cut short, a newer call may have begun before the repeat came.
     return if @visits.size > call.earlier_calls { :closed } else { @begin_call(call, request) }
@@ -70,11 +137,42 @@ pub fn Student.receive(edit self, call: Call, request: Str) -> Stage {
 
   visit = @visits[at]
   if visit.is_closed { return :closed }
-
   if at + 1 == @visits.size and @offer is not none { return @answer_offer(call, request) }
 
   @attempts[visit.attempt].receive(request)
   :in_lesson(@attempts[visit.attempt])
+}
+
+spec fn Student.has_call(self, call: Call) -> Bool {
+  any visit in @visits { visit.id == call.id }
+}
+
+// Another call has begun since this one's first request.
+spec fn Student.is_earlier(self, call: Call) -> Bool {
+  if @has_call(call) {
+    any at in 0..@visits.size - 1 { @visits[at].id == call.id }
+  } else {
+    @visits.size > call.earlier_calls
+  }
+}
+
+spec fn Student.is_new(self, call: Call) -> Bool { not @has_call(call) and not @is_earlier(call) }
+spec fn Student.is_newest(self, call: Call) -> Bool { @has_call(call) and not @is_earlier(call) }
+
+// The call isn't on an attempt that has a higher limit than its own, nor offered one.
+spec fn Student.fits(self, call: Call) -> Bool {
+  every visit in @visits {
+    visit.id != call.id or @attempts[visit.attempt].deck.limit <= call.deck.limit
+  }
+}
+
+// Every attempt keeps its number, its screens and its history, and only the latest can change.
+spec fn keeps_attempts(before: [Session], after: [Session]) -> Bool {
+  before.size <= after.size and every at, attempt in before {
+    after[at].deck == attempt.deck
+      and attempt.history.is_prefix_of(after[at].history)
+      and (at + 1 == before.size or after[at] == attempt)
+  }
 }
 
 // An attempt keeps its own screens, which may not fit a lower limit.
@@ -113,4 +211,68 @@ fn Student.answer_offer(edit self, call: Call, request: Str) -> Stage {
 
 fn Student.newest_stage(self) -> Stage {
   if @offer is some(offer) { :resuming(offer) } else { :in_lesson(@attempts[@attempts.size - 1]) }
+}
+
+// Whatever the student's calls have sent since this one began, its screen fits its own limit.
+pub fn fits_its_call(
+  take student: Student,
+  call: Call,
+  between: [(Call, Text)],
+  request: Str,
+) -> Bool {
+  require student.visits.all(visit => visit.id != call.id)
+  require between.all(((from, _)) => from.id != call.id or from == call)
+  claim result
+
+  var current = student
+  for (from, text) in between {
+    invariant current.fits(call)
+
+    _ = current.receive(from, text) catch UnrelatedRequest {} { continue }
+  }
+
+  stage = current.receive(call, request) catch UnrelatedRequest {} { return true }
+  stage.response().size - "CON ".size <= call.deck.limit
+}
+
+// Once a newer call has begun, a request of an earlier one changes nothing, whatever came between.
+pub fn earlier_call_is_harmless(
+  take student: Student,
+  earlier: Call,
+  newer: Call,
+  between: [(Call, Text)],
+  request: Str,
+) -> Bool {
+  // The earlier call has begun, or at least was saved, before the newer one.
+  require earlier.earlier_calls <= student.visits.size, newer.earlier_calls == student.visits.size
+  require newer.id != earlier.id, student.visits.all(visit => visit.id != newer.id)
+  require between.all(((from, _)) => from.id != earlier.id or from == earlier)
+  require not between.is_empty(), between[0].0 == newer
+  claim result
+
+  var current = student
+  for at, (from, text) in between {
+    invariant if at == 0 { current == old student } else { current.is_earlier(earlier) }
+
+    _ = current.receive(from, text) catch UnrelatedRequest {} { continue }
+  }
+
+  before = copy current
+  _ = current.receive(earlier, request) catch UnrelatedRequest {} { return current == before }
+  current == before
+}
+
+// Past the Resume screen, the newest call treats a request just as a call with no number does. So
+// what's proved of a session holds for it too.
+pub fn newest_call_is_a_session(take student: Student, call: Call, request: Str) -> Bool {
+  require student.visits.find_where(visit => visit.id == call.id) == student.visits.size - 1
+  require student.offer is none
+  claim result
+
+  var current = student
+  var plain = copy current.attempts[current.attempts.size - 1]
+  var is_refused = false
+  plain.receive(request) catch UnrelatedRequest {} { is_refused = true }
+  stage = current.receive(call, request) catch UnrelatedRequest {} { return is_refused }
+  not is_refused and stage == :in_lesson(plain) and current.attempts.last() == plain
 }
