@@ -2,7 +2,8 @@
 
 `pager` lays programming exercises out as phone menu (USSD) screens within a byte limit. Given the
 gateway's text of all replies so far, it finds the new one, prints the next screen, and keeps a
-record of the student's answers and of where they went back.
+record of the student's answers and of where they went back. A student who's known by their phone
+number can carry on after a dropped call, and a teacher can list the whole class.
 
 ## Running it
 
@@ -43,9 +44,40 @@ The student started, typed `6+7`, went back, and typed `6*7`. The last of those 
       stars: went back
       stars: typed "6*7"
 
-Each session is a file in `./sessions`, or in the folder that `--data` names. The exit code is 1
-for a mistake in the lesson, a damaged session or a text that doesn't continue the session, and 2
-for a wrong option or a file that can't be read or written.
+### Carrying on after a dropped call
+
+Pass the caller's number with every request of a call. `0712345678`, `254712345678` and
+`+254712345678` are one student.
+
+    pager reply lessons/python.md --session first --text '' --phone 0712345678
+    pager reply lessons/python.md --session first --text '1' --phone 0712345678
+    pager reply lessons/python.md --session first --text '1*6*7' --phone 0712345678
+    pager reply lessons/python.md --session second --text '' --phone 0712345678
+
+If their latest attempt at a lesson of that title is unfinished, and its limit is no higher than the
+new call's, the call opens with this. Otherwise it begins a new attempt.
+
+    CON Resume?
+    1: Carry on
+    2: Restart
+
+From then on, the first call gets only `END Continued in a newer call.` `record` prints the whole of
+a call's attempt, across all of its calls.
+
+`pager class lessons/python.md` lists every student's attempts, and also takes `--json`.
+
+    +254712345678 attempt 1: 1/3 answered, not finished
+      stars: typed "6*7"
+
+### Files and exit codes
+
+Each session is a file in `./sessions`, or in the folder that `--data` names. Below that, `students`
+has a folder for each lesson, with a file for each student's attempts. A reply reads all of that
+student's attempts at the lesson, and nobody else's.
+
+The exit code is 1 for a mistake in the lesson, a damaged file, a text that doesn't continue the
+session or a number that isn't the call's, and 2 for a wrong option or a file that can't be read or
+written. If `class` can't read a student's file, it says so, lists the others and exits with 1.
 
 ## Writing a lesson
 
@@ -61,7 +93,8 @@ A lesson is a small part of Markdown, as in [lessons/python.md](lessons/python.m
 ## What's proved, and what's tested
 
 These are proved for every input. The proofs start from a lesson that has been read, and from the
-text that's handed to a session.
+text that's handed to a session. A session here is a call with no number, or a student's attempt
+within one call.
 
 - **Screens fit.** No response's screen is over its session's limit, counting its navigation and the
   notice of an invalid reply. A lesson is laid out for the limit of the request that loads it, and
@@ -82,30 +115,51 @@ text that's handed to a session.
 - **A repeat is harmless.** A request that a session has taken in is accepted when it comes again,
   whatever came between. It changes nothing, and gets the current screen. Only a text that neither
   continues the latest request nor leads up to it is refused as unrelated.
-- **The lesson ends when it should.** A response begins with `END ` exactly when the student has left
-  the closing screen, and with `CON ` until then.
+- **The lesson ends when it should.** A session's response begins with `END ` exactly when the
+  student has left the closing screen, and with `CON ` until then.
 - **The record is complete.** It has exactly one answer for each exercise that's behind the student,
   in the lesson's order, and so one for every exercise once they've finished. Those are the answers
   that they haven't gone back to. A request takes back at most the last one, and history only grows.
-- **Saving comes first.** A response is printed only after the update of the session's file has
-  succeeded. That the update writes the right bytes to the right file is only tested.
+- **Saving comes first.** A response is printed only after the update of the session's or the
+  student's file has succeeded. That it writes the right bytes to the right file is only tested.
+
+These are proved of one student's calls for one lesson, taken one request at a time. That each
+request finds its own call and student as they were last saved, and waits its turn, is only tested.
+
+- **Only the newest call moves the lesson.** Once a newer call has begun, no request of an earlier
+  one changes anything, whatever came between.
+- **Every screen fits its call's limit,** including the Resume screen and those of an attempt that
+  began in another call.
+- **Resume is offered when it should be, and does what it says.** `1` leaves the student on the same
+  screen, under its own heading, with the same answers and the same way back. `2` begins the next
+  attempt on the call's own lesson. Nothing that's sent there changes any history.
+- **After that, a call is like any other.** The newest call takes each request just as a session
+  does, so the first list holds for it.
+- **Attempts are kept.** Each keeps its number and its screens, its history only grows, and only
+  the latest can change.
 
 These are checked at run time, whenever a session's file is read, and a file that fails is refused
 as damaged: its screens fit and lead to each other, its exercises have different names, the student
-is on a screen that exists, and the answers are those of the exercises behind them. An edit to the
-file that keeps to those, such as a changed line or choice number, isn't noticed.
+is on a screen that exists, and the answers are those of the exercises behind them. A student's
+file is checked in the same way for each attempt. It also has to name that student and lesson, and
+have its newest call on its latest attempt, and every other closed or finished. An edit to a file
+that keeps to those, such as a changed line or choice number, isn't noticed.
 
 These are only tested:
 
 - That reading a lesson file keeps its lines, indentation and choices. It's proved only that each
   exercise has some lines, and a name of its own.
 - Where a line is cut and where a screen ends, and whether a lesson with less room is refused.
-- Saving a session and reading it back, with overlapping requests, kills, power cuts and a failing
-  disk, and reading a file that the first release saved.
+- Saving a session or a student and reading it back, with overlapping requests, kills, power cuts
+  and a failing disk, and reading a file that the first release saved.
+- Which forms of a number are one student, that a request with another number is refused, and that
+  one student's or one lesson's calls leave the others alone.
+- Which earlier calls are told that they're closed, and which that they finished.
+- The Resume screen's wording, repeats of what was sent on it, and which attempt is a call's record.
 - The command line, which finds a session by its id, hands it the gateway's text and has the default
-  limit, and what `screens` and `record` print.
+  limit, and what `screens`, `record` and `class` print.
 
 Whole sessions are also compared with a model that reads only the screens' text, on generated
-lessons, replies and repeats.
+lessons, replies and repeats. A student's calls are compared with a model in which no call drops.
 
-It hasn't been tried against a real gateway or handset. NOTES.md has the open questions.
+It hasn't been tried against a real gateway or handset. NOTES.md has the limits and an open question.
