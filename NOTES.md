@@ -1,7 +1,7 @@
 # Notes
 
 ## Open questions
-- **Can the gateway say when a call began?** The program takes a student's newest call to be the one whose first request reached it last. If an earlier call's first request is held up until after a later call's, or was killed before it saved anything and is then repeated, it looks like a new call and closes the later one. No answer is lost, and the student can dial again. Telling them apart needs a time or a sequence number from the gateway.
+- **What should a reminder do when it doesn't fit?** A screen may already be full, and an answer can be of any length or have a line break in it. Rules 1, 2 and 8 outrank the reminder, and making room would change what `screens` prints and what the keys do. So the reminder is shortened, or left out, as "Reminders" says below. The early screens of a long exercise are usually nearly full, so a choice on one of them often gets none. Keeping room for it would need a new layout, for new attempts only.
 
 ## Rules that must always hold
 1. Every screen fits the byte limit that its call began with, with its navigation choices included.
@@ -16,6 +16,8 @@
 10. Only my newest call can move my lesson. Nothing from an earlier call does, however late, repeated or overlapping, and nothing from another student's.
 11. All of my attempts are kept.
 12. My replies don't get slower as other students are added.
+13. A reminder is of my own latest answer to that exercise, in this attempt, and never of any other.
+14. A reminder changes nothing about what my keys do, or what's recorded.
 
 ## Other rules
 - A lesson opens with a Start screen and closes with a Finish screen, from which the last answer can still be changed. Nothing changes a finished session.
@@ -46,7 +48,14 @@
 - A call's record is that of its whole attempt, or of the one that it was offered if it never left the Resume screen.
 - `class` needs a lesson that can be read, but uses only its title. It reports a student whose file is damaged or can't be read, lists the others, and exits with 1. That student's requests for the lesson are refused until the file is restored.
 
+### Reminders
+- While an exercise's answer is taken back, the screen where it was given has a line under its heading, or under "Invalid": `Was: ` and the typed answer, or `Was: choice 2`. It's there however the student reaches that screen, and on no other. The exercise still counts as unanswered.
+- A reminder gets the bytes that the screen, as it's shown, leaves of the current call's limit. So it may have less room under "Invalid", and more in a later call with a higher limit.
+- A typed answer that doesn't fit, or has a line break, is shown as far as it can be on one line, and then `..`. If not even its first character can be shown, there's no reminder.
+- A choice's reminder is whole or left out, since part of a number would name another choice.
+
 ### Limits
+- The gateway gives no time or sequence number, so a student's newest call is the one whose first request arrived last. If an earlier call's first request is held up until after a later call's, or was killed before it saved anything and is then repeated, it looks like a new call and closes the later one. No answer is lost, and the student can dial again.
 - The gateway has to follow the usual USSD convention: a session id, the replies so far as one text, and a response that begins with `CON ` or `END `.
 - The limit counts the screen's UTF-8 bytes, without the `CON ` or `END ` that the gateway strips. A network that counts GSM characters charges two for each of `[]{}|\^~`, and sends far less of a screen with a character outside its alphabet, so such lessons need a lower limit.
 - The gateway mustn't use an id again. A reused id is taken for the old call, even under another lesson, or is refused if it names another student. On a disk that ignores case, ids mustn't differ only in case either.
