@@ -417,6 +417,41 @@ test "the ticket's student carries on after a dropped call" with scenarios {
   })
 }
 
+test "the ticket's student is reminded of each answer that they took back" with scenarios {
+  with_tool(() => {
+    write_file(
+      "quiz.md",
+      "# Sums\n\n## stars\nWrite 6 times 7.\n\n## half\nWhat is 8 // 2?\n- 2\n- 4\n",
+    )
+    stars = "Write 6 times 7.\nType answer\n00:Back"
+    half = "What is 8 // 2?\n1: 2\n2: 4\n00:Back"
+    expect send("") == responds("CON Welcome\nSums\n1: Start")
+    expect send("1") == responds("CON Q1/2\n{stars}")
+    expect send("1*6+7") == responds("CON Q2/2\n{half}")
+    expect send("1*6+7*2") == responds("CON Done\n1: Finish\n00:Back")
+    expect send("1*6+7*2*00") == responds("CON Q2/2\nWas: choice 2\n{half}")
+    expect send("1*6+7*2*00*00") == responds("CON Q1/2\nWas: 6+7\n{stars}")
+    expect send("1*6+7*2*00*00*6*7") == responds("CON Q2/2\nWas: choice 2\n{half}")
+    expect send("1*6+7*2*00*00*6*7*00") == responds("CON Q1/2\nWas: 6*7\n{stars}")
+  })
+}
+
+test "a reminder lasts through Invalid, repeats and Carry on, in its own attempt" with scenarios {
+  with_tool(() => {
+    reminded = sum.replace("Q1/2", "Q1/2\nWas: choice 2")
+    expect dial("a", ["", "1", "1*2", "1*2*00"]) == reminded
+    expect dial("a", ["1*2*00", "1"]) == reminded
+    expect dial("a", ["1*2*00*9"]) == reminded.replace("Q1/2", "Invalid")
+    expect dial("ben", ["", "1"], ben) == sum
+
+    expect dial("b", [""]) == resume
+    expect dial("b", ["1"]) == reminded
+    expect recorded_answers("b") == []
+    expect run_command("class quiz.md").stdout.count("0/2 answered") == 2
+    expect dial("c", ["", "2", "2*1"]) == sum
+  })
+}
+
 test "class lists by number and then attempt, each with its own total" with scenarios {
   with_tool(() => {
     send_each(["", "1", "1*1"])

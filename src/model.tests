@@ -8,11 +8,17 @@ import ./session { Session, UnrelatedRequest }
 
 type Model {
   screens: List<Text>,
+  limit: Int,
   trail: List<Int> = [0],  // the screens that led here, and then the current one
   was_reply_invalid: Bool = false,
   answers: List<Answer> = [],
   history: List<Event> = [],
+  given: List<Given> = [],              // for each of the answers
+  reminders: Map<Text, Given> = Map(),  // by exercise, until it's answered again
 }
+
+// The screen on which an answer was given, and what a reminder calls it.
+type Given { at: Int, wording: Text }
 
 fn Model.at(self) -> Int { @trail[@trail.size - 1] }
 fn Model.is_finished(self) -> Bool { @at() == @screens.size }
@@ -29,9 +35,17 @@ fn Model.choice(self, key: Str) -> Text? {
 
 fn Model.response(self) -> Text {
   if @is_finished() { return "END Answers saved. Asante!" }
-  screen = @screens[@at()]
-  "CON "
-    + if @was_reply_invalid { screen.replace_first(@heading(@at()), "Invalid") } else { screen }
+  heading: Text = if @was_reply_invalid { "Invalid" } else { @heading(@at()) }
+  body = @screens[@at()].trim_prefix(@heading(@at()))
+  screens = @reminder_lines().map(line => "{heading}\n{line}{body}")
+  "CON " + (screens.first_where(screen => screen.size <= @limit) else heading + body)
+}
+
+// The lines that could remind the student on this screen, with the best first.
+fn Model.reminder_lines(self) -> List<Text> {
+  exercise = @exercise() else return []
+  given = @reminders.get(exercise) else return []
+  if given.at == @at() { ["Was: {given.wording}"] } else { [] }
 }
 
 fn Model.send(edit self, reply: Str) {
@@ -56,12 +70,16 @@ fn Model.go_back(edit self) {
   _ = @trail.pop()
   if @heading(@at()) != left and @exercise() is some(exercise) {
     _ = @answers.pop()
+    @reminders[exercise] = @given.pop() else panic("the exercise was answered")
     @history.push(:went_back(WentBack { exercise }))
   }
 }
 
 fn Model.answer(edit self, choice: Int?, text: Str) {
   if @exercise() is some(exercise) {
+    wording: Text = if choice is some(number) { "choice {number}" } else { text }
+    @given.push(Given { at: @at(), wording })
+    _ = @reminders.swap_remove(exercise)
     @answers.push(Answer { exercise, choice, text })
     @history.push(:answered(Answer { exercise, choice, text }))
   }
@@ -115,7 +133,7 @@ type Trial { session: Session, model: Model, requests: List<Text> = [""] }
 fn Trial.new(shape: LessonShape) -> Trial {
   deck = layout.lay_out(lesson.parse(shape.source()), shape.limit)
   screens = deck.sections.flat_map(section => section.screens.map(screen => screen.text()))
-  Trial { session: Session(deck, ""), model: Model { screens } }
+  Trial { session: Session(deck, ""), model: Model { screens, limit: shape.limit } }
 }
 
 fn Trial.latest(self) -> Text { @requests[@requests.size - 1] }

@@ -62,6 +62,15 @@ pub fn standing_answers(history: [Event]) -> List<Answer> {
   answers
 }
 
+// Returns the last answer that was given to the exercise, even if it has been taken back.
+pub fn latest_answer(history: [Event], exercise: Str) -> Answer? {
+  for event in reverse history {
+    if event is :answered(answer) and answer.exercise == exercise { return answer }
+  }
+
+  none
+}
+
 // What's printed for a teacher, or as JSON for another program.
 pub data Record { lesson: Text, finished: Bool, answers: List<Answer>, history: List<Event> }
 pub Record is Json

@@ -69,6 +69,10 @@ pub fn Screen.text(self, after_invalid_reply: Bool = false) -> Text {
   text + @navigation.text()
 }
 
+pub fn Screen.with_top_line(self, line: Str) -> Screen {
+  Screen { ..self, rows: [Row.line(line)] + @rows }
+}
+
 pub type Meaning = more | back | chosen(Choice) | typed(Text) | invalid
 
 // Spaces around a key are ignored. Those around a typed answer are kept, as they may be

@@ -3,6 +3,7 @@ import json { Json }
 import ./gateway { leads_to }
 import ./layout { Deck, Section, are_named_apart }
 import ./record { Answer, Event, Record, WentBack, standing, standing_after }
+import ./reminder
 import ./screen { Meaning, Navigation, Screen }
 
 pub type Session {
@@ -61,13 +62,28 @@ fn Session.screen(self) -> Screen {
   @deck.sections[@exit_pages.size].screens[@page]
 }
 
+// The exercise on the screen isn't behind the student, so any answer to it has been taken back.
+fn Session.answer_taken_back(self) -> Answer? {
+  answer = try record.latest_answer(@history, try @exercise())
+  if reminder.belongs_on(answer, @screen()) { answer } else { none }
+}
+
+// A reminder gets only the room that the screen leaves, so that it never moves a line or a choice.
+fn Session.shown_screen(self) -> Screen {
+  screen = @screen()
+  answer = @answer_taken_back() else return screen
+  room = @deck.limit - screen.text(@was_reply_invalid).size - "\n".size
+  line = reminder.line(answer, room) else return screen
+  screen.with_top_line(line)
+}
+
 // What the student's phone shows.
-fn Session.screen_text(self) -> Text { @screen().text(@was_reply_invalid) }
+fn Session.screen_text(self) -> Text { @shown_screen().text(@was_reply_invalid) }
 
 // The gateway strips the first word, which tells it whether to wait for a reply.
 pub fn Session.response(self) -> Text {
   claim result.size - "CON ".size <= @deck.limit
-  claim result.bytes["CON ".size..] == @screen().text(@was_reply_invalid)
+  claim result.bytes["CON ".size..] == @shown_screen().text(@was_reply_invalid)
 
   // The gateway hangs up exactly when the student has left every section, the closing included.
   claim result.starts_with("END ") == (@exit_pages.size == @deck.sections.size)

@@ -49,7 +49,7 @@ test "0 is More on one screen and an answer on another" {
 
 test "Back retraces the student's screens, and takes back the answer" {
   var session = after(["1", "0", "3", "00"])
-  expect session.screen_text() == pick_second_page
+  expect session.screen_text() == pick_second_page.replace("Q1/2", "Q1/2\nWas: choice 3")
   expect record.standing_answers(session.history).is_empty()
 
   session.send(["00", "1", "a", "00", "b"])
@@ -62,6 +62,27 @@ test "Back retraces the student's screens, and takes back the answer" {
     :went_back(WentBack { exercise: "type" }),
     :answered(typed("b")),
   ]
+}
+
+test "a reminder is only on the screen where the answer was given, however that's reached" {
+  // The long line goes on a screen of its own, which leaves room on those before and after it.
+  source = "# T\n## a\nWhy not?\n{"x".repeat(36)}\n" + each("How so?", "How so?\n- so")
+  var session = Session(layout.lay_out(lesson.parse(source), 64), "")
+  session.send(["1", "0", "0", "1", "00"])
+  reminded = session.screen_text()
+  expect reminded.lines()[1] == if source.ends_with("so") { "Was: choice 1" } else { "Was: 1" }
+
+  session.send(["00", "00"])
+  expect session.screen_text() == "Q1/1\nWhy not?\n0:More 00:Back"
+  session.send(["00", "1", "0", "0"])
+  expect session.screen_text() == reminded
+}
+
+test "a reminder that fits only under the shorter heading comes back after Invalid" {
+  var session = after(["1", "0", "3", "00", "9"])
+  expect session.screen_text() == pick_second_page.replace("Q1/2", "Invalid")
+  session.send(["00", "0"])
+  expect session.screen_text() == pick_second_page.replace("Q1/2", "Q1/2\nWas: choice 3")
 }
 
 test "Back stops at the first screen" {
@@ -105,6 +126,12 @@ test "a session that the first release saved carries on" {
   expect session.record().finished
   expect session.record().answers
     == [Answer { exercise: "a", choice: 1, text: "x" }, Answer { exercise: "b", text: "so" }]
+}
+
+test "a session that the first release saved has reminders" {
+  var session = json.decode_saved<Session>(first_release_session)
+  session.send(["00"])
+  expect session.response() == "CON Q1/2\nWas: choice 1\nWhy?\n1: x\n00:Back"
 }
 
 test "a saved session is refused if its answers aren't those of the exercises behind it" {
