@@ -18,7 +18,7 @@ type Model {
 }
 
 // The screen on which an answer was given, and what a reminder calls it.
-type Given { at: Int, wording: Text }
+type Given { at: Int, wording: Text, is_typed: Bool }
 
 fn Model.at(self) -> Int { @trail[@trail.size - 1] }
 fn Model.is_finished(self) -> Bool { @at() == @screens.size }
@@ -45,7 +45,17 @@ fn Model.response(self) -> Text {
 fn Model.reminder_lines(self) -> List<Text> {
   exercise = @exercise() else return []
   given = @reminders.get(exercise) else return []
-  if given.at == @at() { ["Was: {given.wording}"] } else { [] }
+  if given.at != @at() { return [] }
+
+  var lines = List<Text>(), beginning = ""
+  for character in given.wording.chars {
+    if character == '\n' or not given.is_typed { break }
+    beginning.push_char(character)
+    lines.push("Was: {beginning}..")
+  }
+
+  if not given.wording.has('\n') { lines.push("Was: {given.wording}") }
+  lines.reversed()
 }
 
 fn Model.send(edit self, reply: Str) {
@@ -78,7 +88,7 @@ fn Model.go_back(edit self) {
 fn Model.answer(edit self, choice: Int?, text: Str) {
   if @exercise() is some(exercise) {
     wording: Text = if choice is some(number) { "choice {number}" } else { text }
-    @given.push(Given { at: @at(), wording })
+    @given.push(Given { at: @at(), wording, is_typed: choice is none })
     _ = @reminders.swap_remove(exercise)
     @answers.push(Answer { exercise, choice, text })
     @history.push(:answered(Answer { exercise, choice, text }))
@@ -171,6 +181,8 @@ table Reply | text: Str {
   starred   | "1*1"
   star      | "*"
   blank     | ""
+  long      | "print('Café, café, café', sep='é' * 2, end='')"
+  two_lines | "x\n0:More"
 }
 
 type Step =

@@ -3,6 +3,7 @@ import ./record { Answer }
 import ./screen { Screen }
 
 const label = "Was: "
+const cut_mark = ".."
 
 // Any of these would begin another line, which could pass for one of the screen's choices or keys.
 const line_breaks: List<Text> = ["\n", "\r", "\u{b}", "\u{c}", "\u{85}", "\u{2028}", "\u{2029}"]
@@ -19,8 +20,19 @@ fn first_line(text: Str) -> Str {
   line
 }
 
-// Returns one line of at most `room` bytes, or none if the answer can't be shown in one.
+// Returns one line of at most `room` bytes, or none if nothing of the answer can be shown.
 pub fn line(answer: Answer, room: Int) -> Text? {
-  given: Text = if answer.choice is some(number) { "choice {number}" } else { answer.text }
-  if label.size + given.size <= room and first_line(given) == given { label + given } else { none }
+  number = answer.choice else return typed_line(answer.text, room)
+
+  // This is never shortened, since part of a number would name another choice.
+  whole = label + "choice {number}"
+  if whole.size <= room { whole } else { none }
+}
+
+fn typed_line(text: Str, room: Int) -> Text? {
+  first = first_line(text)
+  if first == text and label.size + text.size <= room { return label + text }
+
+  beginning = first.first_bytes(room - label.size - cut_mark.size)
+  if beginning.is_empty() { none } else { label + beginning + cut_mark }
 }
