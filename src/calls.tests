@@ -51,7 +51,10 @@ fn Model.reply(edit self, at: Int, reply: Str) {
     }
     (_, "1") => {
       // Invalid replies move nobody, so without the last ones the screen has its own heading.
-      while attempt.replay().response().starts_with("CON Invalid") { _ = attempt.replies.pop() }
+      while attempt.replay().response(call.edition.limit).starts_with("CON Invalid") {
+        _ = attempt.replies.pop()
+      }
+
       call.place = :working
     }
     (_, "2") => {
@@ -67,7 +70,8 @@ fn Model.response(self, at: Int) -> Text {
   match @calls[at].place {
     :asked => "CON Resume?\n1: Carry on\n2: Restart"
     :asked_again => "CON Invalid\n1: Carry on\n2: Restart"
-    :working | :finished => @attempts[@calls[at].attempt].replay().response()
+    :working | :finished =>
+      @attempts[@calls[at].attempt].replay().response(@calls[at].edition.limit)
     :closed => "END Continued in a newer call."
   }
 }

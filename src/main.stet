@@ -178,7 +178,8 @@ fn save_request(lesson_path: Path, request: Request) -> Stage {
   if request.phone is some(phone) {
     save_student_request(folder, lesson_path, request, phone)
   } else {
-    :in_lesson(update_session(folder, lesson_path, request))
+    saved = update_session(folder, lesson_path, request)
+    :in_lesson(saved, saved.deck.limit)
   }
 }
 

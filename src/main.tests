@@ -452,6 +452,26 @@ test "a reminder lasts through Invalid, repeats and Carry on, in its own attempt
   })
 }
 
+test "a reminder has the room that its own call's limit leaves" with scenarios {
+  with_tool(() => {
+    answer = "x".repeat(60)
+    texts: List<Text> = ["", "1", "1*2", "1*2*{answer}"]
+    for text in texts {
+      _ = dial("a", [text], options: "--limit 60")
+      expect run_command(request(text) + " --limit 60").exit_code == 0
+    }
+
+    // These requests name the default limit, but their calls keep the one that they began with.
+    shortened = product.replace("Q2/2", "Q2/2\nWas: {"x".repeat(11)}..")
+    expect shortened.size == "CON ".size + 60
+    expect send("1*2*{answer}*00") == responds(shortened)
+    expect dial("a", ["1*2*{answer}*00"]) == shortened
+
+    expect dial("b", ["", "1", "1"]) == product.replace("Q2/2", "Q2/2\nWas: {answer}")
+    expect dial("c", ["", "1"], options: "--limit 60") == shortened
+  })
+}
+
 test "class lists by number and then attempt, each with its own total" with scenarios {
   with_tool(() => {
     send_each(["", "1", "1*1"])

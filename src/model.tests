@@ -165,7 +165,7 @@ fn Trial.reply(edit self, reply: Str) {
 fn Trial.deliver(edit self, request: Str) {
   @session = json.decode_saved<Session>(json.encode(@session))
   @session.receive(request)
-  expect @session.response() == @model.response()
+  expect @session.response(@session.deck.limit) == @model.response()
 
   record = @session.record()
   expect record.finished == @model.is_finished()

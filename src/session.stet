@@ -1,7 +1,7 @@
 // One student's way through a lesson.
 import json { Json }
 import ./gateway { leads_to }
-import ./layout { Deck, Section, are_named_apart }
+import ./layout { Deck, Limit, Section, are_named_apart }
 import ./record { Answer, Event, Record, WentBack, standing, standing_after }
 import ./reminder
 import ./screen { Meaning, Navigation, Screen }
@@ -69,33 +69,31 @@ fn Session.answer_taken_back(self) -> Answer? {
 }
 
 // A reminder gets only the room that the screen leaves, so that it never moves a line or a choice.
-fn Session.shown_screen(self) -> Screen {
+fn Session.shown_screen(self, limit: Limit) -> Screen {
   screen = @screen()
   answer = @answer_taken_back() else return screen
-  room = @deck.limit - screen.text(@was_reply_invalid).size - "\n".size
+  room = limit - screen.text(@was_reply_invalid).size - "\n".size
   line = reminder.line(answer, room) else return screen
   screen.with_top_line(line)
 }
 
-// What the student's phone shows.
-fn Session.screen_text(self) -> Text { @shown_screen().text(@was_reply_invalid) }
-
-// The gateway strips the first word, which tells it whether to wait for a reply.
-pub fn Session.response(self) -> Text {
-  claim result.size - "CON ".size <= @deck.limit
-  claim result.bytes["CON ".size..] == @shown_screen().text(@was_reply_invalid)
+// The gateway strips the first word, which tells it whether to wait for a reply. `limit` is the
+// call's, which is higher than the deck's if the student carried on in a call with more room.
+pub fn Session.response(self, limit: Limit) -> Text {
+  claim result.size - "CON ".size <= max(limit, @deck.limit)
+  claim result.bytes["CON ".size..] == @shown_screen(limit).text(@was_reply_invalid)
 
   // The gateway hangs up exactly when the student has left every section, the closing included.
   claim result.starts_with("END ") == (@exit_pages.size == @deck.sections.size)
   claim result.starts_with("CON ") == (@exit_pages.size < @deck.sections.size)
 
-  (if @is_finished() { "END " } else { "CON " }) + @screen_text()
+  (if @is_finished() { "END " } else { "CON " }) + @shown_screen(limit).text(@was_reply_invalid)
 }
 
 pub fn Session.record(self) -> Record {
   claim result.lesson == @deck.title and result.history == @history
   claim result.answers == standing(@history)
-  claim result.finished == @response().starts_with("END ")
+  claim result.finished == @response(@deck.limit).starts_with("END ")
   claim if result.finished {
     answered_exercises(result.answers) == exercise_names(@deck.sections)
   }
@@ -252,7 +250,12 @@ proof fn takes_back_last(history: [Event], sections: [Section], at: Int, exercis
 
 // Once a request has been taken in, it's accepted when it comes again, whatever came between. It
 // changes nothing, so it gets the current screen.
-pub fn repeat_is_harmless(take session: Session, request: Str, between: [Text]) -> Bool {
+pub fn repeat_is_harmless(
+  take session: Session,
+  request: Str,
+  between: [Text],
+  limit: Limit,
+) -> Bool {
   claim result
 
   var current = session
@@ -266,5 +269,5 @@ pub fn repeat_is_harmless(take session: Session, request: Str, between: [Text]) 
 
   before = copy current
   current.receive(request) catch UnrelatedRequest {} { return false }
-  current == before and current.response() == before.response()
+  current == before and current.response(limit) == before.response(limit)
 }

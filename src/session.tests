@@ -13,6 +13,9 @@ fn Session.send(edit self, replies: [Str]) {
   }
 }
 
+// What the student's phone shows.
+fn Session.screen_text(self) -> Text { @response(@deck.limit)["CON ".size..] }
+
 fn after(replies: [Str]) -> Session {
   var session = new_session()
   session.send(replies)
@@ -101,7 +104,7 @@ test "a blank first reply looks like a repeat, and the reply after it has to be 
   var session = new_session()
   session.receive("")
   session.receive("*1")
-  expect session.response() == "CON Invalid\nT\n1: Start"
+  expect session.response(session.deck.limit) == "CON Invalid\nT\n1: Start"
   session.receive("*1*1")
   expect session.screen_text() == pick_first_page
 }
@@ -121,7 +124,7 @@ const first_release_session = embed "golden/first-release-session.json"
 
 test "a session that the first release saved carries on" {
   var session = json.decode_saved<Session>(first_release_session)
-  expect session.response() == "CON Invalid\nHow?\nType answer\n00:Back"
+  expect session.response(session.deck.limit) == "CON Invalid\nHow?\nType answer\n00:Back"
   session.send(["so", "1"])
   expect session.record().finished
   expect session.record().answers
@@ -131,7 +134,7 @@ test "a session that the first release saved carries on" {
 test "a session that the first release saved has reminders" {
   var session = json.decode_saved<Session>(first_release_session)
   session.send(["00"])
-  expect session.response() == "CON Q1/2\nWas: choice 1\nWhy?\n1: x\n00:Back"
+  expect session.response(session.deck.limit) == "CON Q1/2\nWas: choice 1\nWhy?\n1: x\n00:Back"
 }
 
 test "a saved session is refused if its answers aren't those of the exercises behind it" {

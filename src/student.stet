@@ -1,7 +1,7 @@
 // One student's attempts at one lesson, and the calls in which they made them.
 import json { Json }
 import ./gateway
-import ./layout { Deck }
+import ./layout { Deck, Limit }
 import ./offer { Offer }
 import ./phone { Phone }
 import ./session { Session, UnrelatedRequest, carries_on }
@@ -40,16 +40,16 @@ pub type Student {
 
 pub Student is Json { is_saved = true }
 
-// What a call is showing.
-pub type Stage = in_lesson(Session) | resuming(Offer) | closed
+// What a call is showing. The limit is the call's own.
+pub type Stage = in_lesson(Session, Limit) | resuming(Offer) | closed
 
 pub fn Stage.response(self) -> Text {
-  claim if self is :in_lesson(attempt) { result == attempt.response() }
+  claim if self is :in_lesson(attempt, limit) { result == attempt.response(limit) }
   claim if self is :resuming(offer) { result == offer.response() }
   claim if self is :closed { result == "END Continued in a newer call." }
 
   match self {
-    :in_lesson(attempt) => attempt.response()
+    :in_lesson(attempt, limit) => attempt.response(limit)
     :resuming(offer) => offer.response()
     :closed => "END Continued in a newer call."
   }
@@ -87,7 +87,9 @@ pub fn Student.receive(edit self, call: Call, request: Str) -> Stage {
   // An earlier call is either closed, or has finished the lesson.
   claim if (old self).is_earlier(call) {
     self == old self
-      and (fails or result is :closed or (result is :in_lesson(attempt) and attempt.is_finished()))
+      and (fails
+        or result is :closed
+        or (result is :in_lesson(attempt, _) and attempt.is_finished()))
   }
 
   // The Resume screen comes up exactly when it should, and its keys do what it says.
@@ -98,7 +100,7 @@ pub fn Student.receive(edit self, call: Call, request: Str) -> Stage {
       succeeds and result is :resuming(_) and @attempts == old @attempts
     } else {
       succeeds
-        and result is :in_lesson(_)
+        and result is :in_lesson(_, _)
         and @attempts == old @attempts + [Session(call.deck, request)]
     }
   }
@@ -107,10 +109,10 @@ pub fn Student.receive(edit self, call: Call, request: Str) -> Stage {
       and old @offer is some(offer)
       and gateway.compare(offer.latest_request, request) is :reply(reply) {
     succeeds and match result {
-      :in_lesson(attempt) if reply.trim() == "1" => @attempts.size == old @attempts.size
+      :in_lesson(attempt, _) if reply.trim() == "1" => @attempts.size == old @attempts.size
         and attempt.latest_request == request
         and carries_on(old @attempts[old @attempts.size - 1], attempt)
-      :in_lesson(attempt) => reply.trim() == "2"
+      :in_lesson(attempt, _) => reply.trim() == "2"
         and @attempts == old @attempts + [attempt]
         and attempt == Session(call.deck, request)
       :resuming(_) => reply.trim() != "1" and reply.trim() != "2" and @attempts == old @attempts
@@ -119,7 +121,9 @@ pub fn Student.receive(edit self, call: Call, request: Str) -> Stage {
   }
 
   // The student is shown the attempt that's kept, and not a copy that has gone further.
-  claim if succeeds and result is :in_lesson(attempt) { @attempts.has(attempt) }
+  claim if succeeds and result is :in_lesson(attempt, limit) {
+    @attempts.has(attempt) and limit == call.deck.limit
+  }
 
   // A call's screens go on fitting its limit, whichever call this request is from.
   claim if (old self).fits(call) {
@@ -140,7 +144,7 @@ pub fn Student.receive(edit self, call: Call, request: Str) -> Stage {
   if at + 1 == @visits.size and @offer is not none { return @answer_offer(call, request) }
 
   @attempts[visit.attempt].receive(request)
-  :in_lesson(@attempts[visit.attempt])
+  :in_lesson(@attempts[visit.attempt], call.deck.limit)
 }
 
 spec fn Student.has_call(self, call: Call) -> Bool {
@@ -190,7 +194,7 @@ fn Student.begin_call(edit self, call: Call, request: Str) -> Stage {
 
   if @offer is none { @attempts.push(Session(call.deck, request)) }
   @visits.push(Visit { id: call.id, attempt: @attempts.size - 1 })
-  @newest_stage()
+  @newest_stage(call)
 }
 
 fn Student.answer_offer(edit self, call: Call, request: Str) -> Stage {
@@ -206,11 +210,15 @@ fn Student.answer_offer(edit self, call: Call, request: Str) -> Stage {
     }
   }
 
-  @newest_stage()
+  @newest_stage(call)
 }
 
-fn Student.newest_stage(self) -> Stage {
-  if @offer is some(offer) { :resuming(offer) } else { :in_lesson(@attempts[@attempts.size - 1]) }
+fn Student.newest_stage(self, call: Call) -> Stage {
+  if @offer is some(offer) {
+    :resuming(offer)
+  } else {
+    :in_lesson(@attempts[@attempts.size - 1], call.deck.limit)
+  }
 }
 
 // Whatever the student's calls have sent since this one began, its screen fits its own limit.
@@ -274,5 +282,7 @@ pub fn newest_call_is_a_session(take student: Student, call: Call, request: Str)
   var is_refused = false
   plain.receive(request) catch UnrelatedRequest {} { is_refused = true }
   stage = current.receive(call, request) catch UnrelatedRequest {} { return is_refused }
-  not is_refused and stage == :in_lesson(plain) and current.attempts.last() == plain
+  not is_refused
+    and stage == :in_lesson(plain, call.deck.limit)
+    and current.attempts.last() == plain
 }

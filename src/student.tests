@@ -89,7 +89,7 @@ test "Carry on returns to the same page, and Back takes back an earlier call's a
   expect student.send(call("b"), ["", "1"]) == second_page
   _ = student.send(call("b"), ["1*42"])
 
-  expect student.send(call("c"), ["", "1", "1*00"]) == second_page
+  expect student.send(call("c"), ["", "1", "1*00"]) == second_page.replace("Q1/2", "Q1/2\nWas: 42")
   expect student.answers(each("a", "b", "c")) == []
   expect student.attempts[0].history.size == 2
 }
