@@ -16,6 +16,10 @@ pub spec fn as_rows(pieces: [Text]) -> [Row] { pieces.map(piece => Row.line(piec
 // The rows are these lines, in order, and nothing else. A line is whole if it fits the width, and
 // otherwise in pieces that each have its indentation.
 spec fn shows_lines(rows: [Row], lines: [Text], width: Int) -> Bool {
+  claim if result {
+    every row in rows { row is :line(_) }
+  }
+
   line = lines.last() else return rows.is_empty()
   any pieces: List<Text> {
     pieces.size <= rows.size

@@ -62,8 +62,22 @@ pub fn standing_answers(history: [Event]) -> List<Answer> {
   answers
 }
 
+pub spec fn has_answer_to(history: [Event], exercise: [u8]) -> Bool {
+  any event in history { event is :answered(answer) and answer.exercise == exercise }
+}
+
+// The answer was given, and its exercise hasn't been answered since.
+pub spec fn is_latest(answer: Answer, history: [Event]) -> Bool {
+  any at in 0..history.size {
+    history[at] == :answered(answer) and not has_answer_to(history[at + 1..], answer.exercise)
+  }
+}
+
 // Returns the last answer that was given to the exercise, even if it has been taken back.
 pub fn latest_answer(history: [Event], exercise: Str) -> Answer? {
+  claim (result is not none) == has_answer_to(history, exercise)
+  claim if result is some(answer) { answer.exercise == exercise and is_latest(answer, history) }
+
   for event in reverse history {
     if event is :answered(answer) and answer.exercise == exercise { return answer }
   }

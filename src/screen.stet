@@ -70,6 +70,8 @@ pub fn Screen.text(self, after_invalid_reply: Bool = false) -> Text {
 }
 
 pub fn Screen.with_top_line(self, line: Str) -> Screen {
+  claim every reply: Text { result.interpret(reply) == @interpret(reply) }
+
   Screen { ..self, rows: [Row.line(line)] + @rows }
 }
 
@@ -82,6 +84,11 @@ pub fn Screen.interpret(self, reply: Str) -> Meaning {
   claim (result is :back) == (@navigation.has_back and reply.trim() == "00")
   claim if result is :chosen(choice) {
     @rows.has(:choice(choice)) and reply.trim() == "{choice.number}"
+  }
+
+  claim if result is :chosen(choice) {
+    @rows.first_where(row => row is :choice(other) and reply.trim() == "{other.number}")
+      == :choice(choice)
   }
 
   claim if result is :typed(text) {

@@ -62,14 +62,48 @@ fn Session.screen(self) -> Screen {
   @deck.sections[@exit_pages.size].screens[@page]
 }
 
+// It's the student's latest answer to the exercise that they're on, and this screen takes it.
+spec fn Session.should_recall(self, answer: Answer) -> Bool {
+  @exercise() == answer.exercise
+    and record.is_latest(answer, @history)
+    and reminder.takes(@screen(), answer)
+}
+
 // The exercise on the screen isn't behind the student, so any answer to it has been taken back.
 fn Session.answer_taken_back(self) -> Answer? {
+  claim if result is some(answer) {
+    @should_recall(answer) and every kept in standing(@history) { kept.exercise != answer.exercise }
+  }
+
+  claim every answer: Answer {
+    if @should_recall(answer) { result == answer }
+  }
+
   answer = try record.latest_answer(@history, try @exercise())
   if reminder.belongs_on(answer, @screen()) { answer } else { none }
 }
 
 // A reminder gets only the room that the screen leaves, so that it never moves a line or a choice.
 fn Session.shown_screen(self, limit: Limit) -> Screen {
+  spec plain = @screen()
+  spec spare = limit - plain.text(@was_reply_invalid).size - 1
+
+  // A reminder is one line under the heading, and the screen is otherwise as it was.
+  claim result.heading == plain.heading and result.navigation == plain.navigation
+  claim result.rows == plain.rows or any answer: Answer {
+    @should_recall(answer)
+      and result.rows.first() is some(:line(line))
+      and reminder.is_reminder(line, answer, spare)
+      and result.rows[1..] == plain.rows
+  }
+
+  claim every answer: Answer {
+    if @should_recall(answer) and reminder.fits_in_full(answer, spare) { result.rows != plain.rows }
+  }
+
+  // Replies are read against the plain screen, and would mean the same on this one.
+  claim every reply: Text { result.interpret(reply) == plain.interpret(reply) }
+
   screen = @screen()
   answer = @answer_taken_back() else return screen
   room = limit - screen.text(@was_reply_invalid).size - "\n".size
