@@ -103,7 +103,6 @@ pub proof fn only_its_own_screen_takes_it(
 
   claim every at, screen in screens { takes(screen, answer) == (at == page) }
 
-  prove is_numbered(screens.flat_map(screen => screen.rows))
   prove every at in 0..page {
     not (takes(screens[at], answer) and takes(screens[page], answer))
   } by {
@@ -124,10 +123,4 @@ proof fn numbers_rise(screens: [Screen], earlier: Int, later: Int) {
       if first is :choice(low) and second is :choice(high) { low.number < high.number }
     }
   }
-
-  spec before = screens[..later].flat_map(screen => screen.rows)
-  spec after = screens[later + 1..].flat_map(screen => screen.rows)
-  prove screens == screens[..later] + [screens[later]] + screens[later + 1..]
-  prove screens.flat_map(screen => screen.rows) == before + screens[later].rows + after
-  prove every row in screens[earlier].rows { before.has(row) }
 }
