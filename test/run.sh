@@ -40,6 +40,13 @@ done
 same "$(cat out)" 'END Answers saved. Asante!'
 same "$("$PROGRAM" record --session stars | sed -n 3p)" "  a: typed \"$stars\""
 
+# Taken back, that answer fills the rest of its screen.
+for text in '' 1 "1*$stars" "1*$stars*00"; do
+  "$PROGRAM" reply stars.md --session reminded --text "$text" > out
+done
+same "$(sed -n 2p out)" "Was: $(printf %s "$stars" | head -c 122).."
+same "$(wc -c < out)" 164
+
 # An answer that ends in half a character is kept, and the requests after it still continue it.
 broken=$(printf '1*a\303')
 for text in '' 1 "$broken" "$broken*1" "$broken"; do
@@ -47,6 +54,13 @@ for text in '' 1 "$broken" "$broken*1" "$broken"; do
 done
 same "$(cat out)" 'END Answers saved. Asante!'
 same "$("$PROGRAM" record --session broken | grep -c 'a: typed "a..*"')" 2
+
+# Its reminder has the character that stands for the stray byte, and not that byte.
+for text in '' 1 "$broken" "$broken*00"; do
+  "$PROGRAM" reply stars.md --session broken-back --text "$text" > out
+done
+same "$(LC_ALL=C grep -c '^Was: a...*$' out)" 1
+same "$(LC_ALL=C grep -c "$(printf '\303')" out)" 0
 
 # Twenty calls of one student begin at once, and then each sends a reply. Just one is still open.
 dial() { "$PROGRAM" reply "$1" --session "$2" --text "$3" --phone "${4:-0712345678}"; }
