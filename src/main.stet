@@ -171,6 +171,10 @@ fn save_request(lesson_path: Path, request: Request) -> Stage {
     last update_student returned shown and shown == result
   }
 
+  claim if succeeds and request.phone is none {
+    result is :in_lesson(saved, _) and result.response().size - "CON ".size <= saved.deck.limit
+  }
+
   claim before load_deck(_, limit) { limit == request.limit }
 
   folder = sessions_folder(request.data)
