@@ -44,6 +44,21 @@ The student started, typed `6+7`, went back, and typed `6*7`. The last of those 
       stars: went back
       stars: typed "6*7"
 
+### Reminders
+
+Until an answer that was taken back is given again, the screen where it was given shows it. So the
+fourth request above prints:
+
+    CON Q1/3
+    Was: 6+7
+    Write an expression for 6 times 7.
+    Type answer
+    00:Back
+
+A choice is shown as `Was: choice 2`. The line gets only the room that the screen leaves of the
+call's limit. A typed answer that's too long, or has a line break, is shortened and ends in `..`.
+If there's no room for that, or for the whole of a choice's number, the line is left out.
+
 ### Carrying on after a dropped call
 
 Pass the caller's number with every request of a call. `0712345678`, `254712345678` and
@@ -96,19 +111,20 @@ These are proved for every input. The proofs start from a lesson that has been r
 text that's handed to a session. A session here is a call with no number, or a student's attempt
 within one call.
 
-- **Screens fit.** No response's screen is over its session's limit, counting its navigation and the
-  notice of an invalid reply. A lesson is laid out for the limit of the request that loads it, and
-  nothing is printed after a response, except a newline on a terminal.
+- **Screens fit.** No response's screen is over its call's limit, counting its navigation, any
+  reminder and the notice of an invalid reply. A lesson is laid out for the limit of the request
+  that loads it, and nothing is printed after a response, except a newline on a terminal.
 - **Screens show the whole lesson.** The exercises come in order, each under its own name and
   number, between the opening and the closing. An exercise's screens show its lines in order, then
-  its choices numbered from 1, and no other rows. A line that fits beside the longest navigation is
-  whole. A longer one is in pieces that each have its indentation, and join up into the line.
+  its choices numbered from 1, and no other rows but a reminder. A line that fits beside the longest
+  navigation is whole. A longer one is in pieces that each have its indentation, and join up into
+  the line.
 - **A lesson that has room is laid out.** That's when, beside the longest navigation, each choice
   fits, and each line either fits or has text and 6 bytes to spare after its indentation.
 - **A screen accepts what it shows.** Below its rows it names More, Back and a typed answer exactly
   when it accepts them. More and Back are accepted wherever there's a screen to go to, and nowhere
   else. A choice's number picks that choice, and every exercise's last screen takes an answer. A
-  lesson's own text could still look like a choice or a key.
+  lesson's own text, or an answer after `Was: `, could still look like a choice or a key.
 - **A reply is read against the latest response's screen.** The reply is exactly what the gateway
   added to the latest request, asterisks and all, and can only pick a choice that's on that screen.
   An answer goes into the history as it was typed or shown. A session's screens never change.
@@ -120,6 +136,12 @@ within one call.
 - **The record is complete.** It has exactly one answer for each exercise that's behind the student,
   in the lesson's order, and so one for every exercise once they've finished. Those are the answers
   that they haven't gone back to. A request takes back at most the last one, and history only grows.
+- **A reminder is of the latest answer.** It's of the last answer to that exercise in the session's
+  own history, which has been taken back, and is only on the screen that takes that answer. An
+  exercise has just one such screen. It's always there, and whole, if it fits and has no line break.
+  Otherwise it's left out, or is the beginning of a typed answer and then `..`.
+- **A reminder changes nothing else.** It's one row under the heading, with no newline in it. The
+  rest of the screen is as it was, and every reply means what it would without it.
 - **Saving comes first.** A response is printed only after the update of the session's or the
   student's file has succeeded. That it writes the right bytes to the right file is only tested.
 
@@ -150,6 +172,8 @@ These are only tested:
 - That reading a lesson file keeps its lines, indentation and choices. It's proved only that each
   exercise has some lines, and a name of its own.
 - Where a line is cut and where a screen ends, and whether a lesson with less room is refused.
+- How much of a shortened reminder is kept, when it's left out instead, and that it stops at line
+  breaks other than a newline.
 - Saving a session or a student and reading it back, with overlapping requests, kills, power cuts
   and a failing disk, and reading a file that the first release saved.
 - Which forms of a number are one student, that a request with another number is refused, and that
