@@ -9,8 +9,10 @@ const cut_mark = ".."
 // Any of these would begin another line, which could pass for one of the screen's choices or keys.
 const line_breaks: List<Text> = ["\n", "\r", "\u{b}", "\u{c}", "\u{85}", "\u{2028}", "\u{2029}"]
 
+// This has its own list, so that a slip in the one above can't shorten an answer unnoticed.
 spec fn is_one_line(text: [u8]) -> Bool {
-  every line_break in line_breaks { not text.contains(line_break) }
+  breaks: List<Text> = ["\n", "\r", "\u{b}", "\u{c}", "\u{85}", "\u{2028}", "\u{2029}"]
+  every line_break in breaks { not text.contains(line_break) }
 }
 
 spec fn in_full(answer: Answer) -> [u8] {
