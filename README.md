@@ -107,9 +107,11 @@ A lesson is a small part of Markdown, as in [lessons/python.md](lessons/python.m
 
 ## What's proved, and what's tested
 
-These are proved for every input. The proofs start from a lesson that has been read, and from the
-text that's handed to a session. A session here is a call with no number, or a student's attempt
-within one call.
+The proofs start from a lesson that has been read, and take one request at a time. That each request
+waits its turn, and finds its own call and student as they were last saved, is only tested.
+
+These are proved for every lesson and every reply. A session here is one call's way through a
+lesson, along with any answers that it carried on from earlier calls.
 
 - **Screens fit.** No response's screen is over its call's limit, counting its navigation, any
   reminder and the notice of an invalid reply. A lesson is laid out for the limit of the request
@@ -127,7 +129,8 @@ within one call.
   lesson's own text, or an answer after `Was: `, could still look like a choice or a key.
 - **A reply is read against the latest response's screen.** The reply is exactly what the gateway
   added to the latest request, asterisks and all, and can only pick a choice that's on that screen.
-  An answer goes into the history as it was typed or shown. A session's screens never change.
+  An answer goes into the history as it was typed or shown. A session's screens never change. The
+  program can't tell whether a response reached the phone, so a failed request has to be repeated.
 - **A repeat is harmless.** A request that a session has taken in is accepted when it comes again,
   whatever came between. It changes nothing, and gets the current screen. Only a text that neither
   continues the latest request nor leads up to it is refused as unrelated.
@@ -136,27 +139,29 @@ within one call.
 - **The record is complete.** It has exactly one answer for each exercise that's behind the student,
   in the lesson's order, and so one for every exercise once they've finished. Those are the answers
   that they haven't gone back to. A request takes back at most the last one, and history only grows.
-- **A reminder is of the latest answer.** It's of the last answer to that exercise in the session's
-  own history, which has been taken back, and is only on the screen that takes that answer. An
-  exercise has just one such screen. It's always there, and whole, if it fits and has no line break.
-  Otherwise it's left out, or is the beginning of a typed answer and then `..`.
+- **A reminder is of the latest answer** to that exercise in this attempt. It's shown only while
+  that answer is taken back, and only on the screen where it was given. If it has room and no line
+  break, it's always there, and whole. Otherwise it's left out, or is the beginning of a typed answer
+  and then `..`. That a call with no number gives it all of the spare room is only tested.
 - **A reminder changes nothing else.** It's one row under the heading, with no newline in it. The
   rest of the screen is as it was, and every reply means what it would without it.
 - **Saving comes first.** A response is printed only after the update of the session's or the
   student's file has succeeded. That it writes the right bytes to the right file is only tested.
 
-These are proved of one student's calls for one lesson, taken one request at a time. That each
-request finds its own call and student as they were last saved, and waits its turn, is only tested.
+These are proved of one student's calls for one lesson:
 
-- **Only the newest call moves the lesson.** Once a newer call has begun, no request of an earlier
-  one changes anything, whatever came between.
+- **Only the newest call moves the lesson.** Once a call has been saved in the student's file, no
+  request of an earlier one changes anything. Before that, there's a known bug: if two calls' first
+  requests both fail and are repeated, the older call can carry on, and the newer is then ended
+  without being offered Resume (see REVIEWS.md).
 - **Every screen fits its call's limit,** including the Resume screen and those of an attempt that
   began in another call.
-- **Resume is offered when it should be, and does what it says.** `1` leaves the student on the same
-  screen, under its own heading, with the same answers and the same way back. `2` begins the next
-  attempt on the call's own lesson. Nothing that's sent there changes any history.
-- **After that, a call is like any other.** The newest call takes each request just as a session
-  does, so the first list holds for it.
+- **Resume does what it says.** Apart from that bug, a new call opens on it exactly when the latest
+  attempt is unfinished and its limit is no higher than the call's. `1` shows the screen that the
+  student was on, with the same answers and the same way back. `2` begins the next attempt on the
+  call's own lesson. Nothing that's sent there changes any history. It's only tested that those keys
+  still work after an invalid reply, and that the screen doesn't come back later in the call.
+- **Past the Resume screen, the newest call is like any other,** so the first list holds for it.
 - **Attempts are kept.** Each keeps its number and its screens, its history only grows, and only
   the latest can change.
 
@@ -164,8 +169,9 @@ These are checked at run time, whenever a session's file is read, and a file tha
 as damaged: its screens fit and lead to each other, its exercises have different names, the student
 is on a screen that exists, and the answers are those of the exercises behind them. A student's
 file is checked in the same way for each attempt. It also has to name that student and lesson, and
-have its newest call on its latest attempt, and every other closed or finished. An edit to a file
-that keeps to those, such as a changed line or choice number, isn't noticed.
+have its newest call on its latest attempt, and every other closed or finished. An edit that passes
+those checks, such as a changed line or answer, isn't noticed. Nor is a file that has been removed,
+or replaced by an older copy.
 
 These are only tested:
 
