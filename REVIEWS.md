@@ -70,3 +70,65 @@ These aren't named there:
   ` ## b` joins the exercise before it, and `## comment` in a `~~~` block begins an exercise.
   `pager screens` does show these.
 - **`712345678` and `+2540712345678`** are accepted, and neither is the student `0712345678`.
+
+## 2027-01-08, a second look, at 8f8b69b
+
+The code hasn't changed since the review above, and its bug is still there.
+
+### What I tried
+
+- Requests that wait behind a slow save, which found the bug below.
+- A disk error, a full disk or a kill at each system call of 13 commands that could meet one, 4,143
+  runs in all, each followed by a repeat. No screen or record was wrong.
+- 200 random runs that changed from a build of a2c03cd or 0fccee6 to today's part of the way through.
+  Apart from reminders, every screen, record and class list matched the old build's.
+- `class` and `record`, 1,322 times each, while four students replied. None failed.
+- 100,000 other students. A reply took 1.9 ms, against 1.8 ms without them, and `class` took 0.7 s.
+- Replies and ids that look like options or paths, the extremes of `--limit` and of an id's length,
+  links inside the data folder, and lessons with odd fences, spaces and encodings.
+
+### Bug: after a slow save, the older of two waiting calls usually shuts out the newer
+
+The disk stalls for 8 seconds while a student's answer is being saved. They dial again (`a`), get
+nothing, and dial once more (`b`). In bash, in an empty folder, with strace supplying the stall:
+
+    printf '# Sums\n## stars\nWrite 6 times 7.\n## half\nWhat is 8 // 2?\n- 2\n- 4\n' > sums.md
+    dial() { $slow pager reply sums.md --phone 0712345678 --session "$1" --text "$2"; }
+    dial old ''; dial old 1
+    slow='strace -o /dev/null -e inject=pwrite64:delay_enter=8s' dial old '1*6*7' &
+    sleep 1; dial a '' &
+    sleep 6.5; dial b '' &
+    wait
+    dial b 1; dial a 1; dial a '1*00'
+
+**Right answer:** `b`'s `1` gets `CON Q2/2`, and `a` is closed. TICKET.md says that the newest call
+is "the one whose first request arrived last", and `b`'s reached the program 6.5 seconds after
+`a`'s. So rules 9 and 10 of NOTES.md apply. I don't read its limit on a request that's "held up" as
+covering this: the gateway delivered both in order, and only the program kept them waiting.
+
+**What it did:** in 18 of 20 runs, `b` was shown `CON Resume?`, and its `1` then got
+`END Continued in a newer call.` The older `a` carried on and took back `6*7`, so `class` showed
+`0/2 answered`. With the calls 2 and 5 seconds apart, `b` was closed in 15 and 18 of 20 runs. With a
+stall of 5 seconds, which is over before `b` arrives, all 20 runs were right.
+
+Unlike the first review's bug, this needs no failed or repeated request. No history is lost, and the
+student can dial again.
+
+### Gaps for the owner to decide
+
+I saw each of these, and count none as a bug. They aren't in the first review's list.
+
+- **One More too many is an answer.** A student who pages with `0` and sends it once more on a typed
+  exercise's last screen has `0` recorded, and moves on. NOTES.md has this rule, and Back undoes it.
+- **A lesson file that's cut short,** as while it's being copied, is taken as the lesson if a call
+  begins then. The attempt kept `What is 8 //`, with no choices, after the file was whole again, and
+  Carry on led back to it. Only Restart gets the student the real lesson.
+- **Restoring an older copy of a student's file reopens calls that were closed since.** A late
+  request of one was taken for a new call, and ended the call that the student was on. Before that,
+  `record` said that the old call's file didn't exist, though it did. NOTES.md names restoring as the
+  remedy for a damaged file.
+- **`class` can't tell an empty class from missing data.** With a data folder that's a broken link,
+  it prints nothing and exits with 0. A student whose file is a broken link is silently left out.
+- **A no-break space after `-` or `##`,** as in text pasted from a web page, makes the line plain
+  text. Choices became a typed question, and two exercises became one. `pager screens` shows it, but
+  the lines look right in an editor.
