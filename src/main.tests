@@ -61,6 +61,35 @@ test "a lesson that can't be shown is refused, with the reason" with scenarios {
   })
 }
 
+test "a slip in a lesson's spacing is refused, with the first such line" with scenarios {
+  (source, line_number) = each(
+    ("# T\n## a\nPick.\n - one\n- two\n", 4),
+    ("# T\n## a\nOne?\n\n ## b\nTwo?\n", 5),
+    ("# T\n\n## a\nPick.\n\n-\u{a0}one\n-\u{a0}two\n", 6),
+    ("# T\n\n## a\nOne?\n\n\n##\u{a0}b\nTwo?\n", 7),
+    ("# T\n## a\nOne?\n~~~python\n## comment\nx = y\n~~~\n", 4),
+  )
+
+  with_tool(() => {
+    write_file("slip.md", source)
+    outcome = run_command(each("screens slip.md", "reply slip.md --session a --text ''"))
+    expect outcome.exit_code == 1 and outcome.stdout == ""
+    expect outcome.stderr.starts_with("pager: line {line_number} of the lesson: ")
+  })
+}
+
+test "a slip is shown as it is inside code, and other dashes and hashes are text" with scenarios {
+  with_tool(() => {
+    text = "-1\n##x\n### x\n"
+    code = " - 1\n ## b\n-\u{a0}2\n~~~\n"
+    write_file("kept.md", "# T\n## a\nPick.\n{text}```\n{code}```\n- yes\n")
+    expect run_command("screens kept.md").stdout
+      == "--- 1/1, 18 bytes\nWelcome\nT\n1: Start\n"
+        + "--- a 1/1, 58 bytes\nQ1/1\nPick.\n{text}{code}1: yes\n00:Back\n"
+        + "--- 1/1, 22 bytes\nDone\n1: Finish\n00:Back\n"
+  })
+}
+
 fn request(text: Str) -> Text { "reply quiz.md --session s1 --text '{text}'" }
 fn send(text: Str) -> CommandResult { run_command(request(text)) }
 fn responds(response: Str) -> CommandResult { CommandResult { stdout: response } }
