@@ -215,3 +215,56 @@ test "however it's marked up, code is either in the lesson or refused" (lines: L
   kept = lesson.exercises.flat_map(exercise => [exercise.name] + exercise.lines + exercise.choices)
   for statement in statements { expect kept.any(text => text.contains(statement)) }
 }
+
+// Unicode's spaces, and the ones that have no width.
+fn every_space() -> List<Text> {
+  chars = List.filled_by(0x10000, code => u32(code)).filter_map(code => Char.of(code))
+  chars.filter(char => char.is_space() and char != '\n').map(char => "{char}")
+    + ["\u{200b}", "\u{2060}", "\u{feff}"]
+}
+
+const tidy_lines: List<Text> = ["# T", "## a", "Why?", "- 1", "- 2", "## b", "How?", "## c", "Who?"]
+
+fn trimmed_choices(lesson: Lesson) -> List<(Text, List<Text>)> {
+  lesson.exercises.map(exercise => {
+    (exercise.name, exercise.choices.map(choice => choice.trim() + ""))
+  })
+}
+
+test "however a choice or an exercise is spaced, it's kept, or its line is refused" {
+  for at, line in tidy_lines {
+    (marker, some(text)) = line.cut(' ') else continue
+    for space in every_space() {
+      spacings: List<Text> = [
+        "{space}{line}",
+        "{space} {space}{line}",
+        "{marker}{space}{text}",
+        "{marker}{space} {text}",
+        "{space}{marker}{space}{text}",
+      ]
+
+      for spaced in spacings {
+        var lines = copy tidy_lines
+        lines[at] = spaced
+        lesson = parse(lines.join("\n")) catch mistake {
+          expect mistake.line_number == at + 1
+          continue
+        }
+
+        expect trimmed_choices(lesson) == [("a", ["1", "2"]), ("b", []), ("c", [])]
+      }
+    }
+  }
+}
+
+test "wherever tildes open a block, and however they're indented, that line is refused" {
+  for at in 1..=tidy_lines.size {
+    for indent in every_space() + [""] {
+      for tildes in ["~~~", "~~~~", "~~~python", "~~~ x = 1"] {
+        var lines = copy tidy_lines
+        lines.insert(at, "{indent}{tildes}\n## comment\nx\n{indent}~~~")
+        expect parse(lines.join("\n")) fails Mistake { line_number: at + 1, .. }
+      }
+    }
+  }
+}
