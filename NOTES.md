@@ -18,6 +18,7 @@
 12. My replies don't get slower as other students are added.
 13. A reminder is of my own latest answer to that exercise, in this attempt, and never of any other.
 14. A reminder changes nothing about what my keys do, or what's recorded.
+15. A slip in spacing never silently loses a choice or an exercise.
 
 ## Other rules
 - A lesson opens with a Start screen and closes with a Finish screen, from which the last answer can still be changed. Nothing changes a finished session.
@@ -33,6 +34,7 @@
 - A line is cut only if it's too long for a screen of its own beside the longest navigation. Each later piece has its indentation and `..`, and spaces at the cut begin that piece. A run of spaces that fills a piece has nothing after it to show its length.
 - A lesson is refused if a choice doesn't fit on one screen, or a line's indentation leaves no room for its text. The limit can't be below 32 bytes, which the program's own screens need.
 - Tabs become spaces, at stops of 4, and any other kind of space in a line's indentation becomes a plain one. Spaces at the end of a line are dropped, and so are blank lines outside code. Other control characters are refused.
+- A slip in spacing is refused in the introduction too, and where nothing follows the `-` or `##`. A space with no width counts as one.
 - A response ends with a newline only on a terminal, so that the gateway gets no extra byte.
 - A lesson has no correct answers, so answers are recorded and not marked.
 

@@ -104,6 +104,8 @@ A lesson is a small part of Markdown, as in [lessons/python.md](lessons/python.m
   opening one, and can't be indented further, so code can have backticks of its own. Only a
   language's name, which isn't shown, can follow the opening backticks.
 - `- text` is a choice. Choices come last, and an exercise with none takes a typed answer.
+- Outside code, a `-` or `##` is refused if it's indented, or if the space after it isn't a plain one
+  or a tab. So is a line that begins with `~~~`. `-1`, `##x` and `### x` are text.
 
 ## What's proved, and what's tested
 

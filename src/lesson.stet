@@ -30,6 +30,9 @@ pub table Problem    | message: LogLine {
   unclosed_code      | "this block of code is never closed"
   text_on_fence      | "only a language's name can follow the backticks, and code goes below"
   control_character  | "a phone can't show the control character in this line"
+  indented_marker    | "remove the indentation before \"-\" or \"##\", or put the line in a block of code"
+  odd_space          | "replace the special space after \"-\" or \"##\" with a plain one"
+  tilde_fence        | "code goes between lines of three backticks, so use those in place of the tildes"
 }
 
 pub data Mistake { line_number: Int, problem: Problem }
@@ -63,6 +66,20 @@ fn after_marker(line: Str, marker: Str) -> Str? {
 
   (first_word, rest) = line.cut(' ')
   if first_word == marker { rest else "" } else { none }
+}
+
+// Pasted text can also have spaces with no width, which Unicode doesn't count as white space.
+fn is_spacing(char: Char) -> Bool {
+  char.is_space() or char is '\u{200b}' | '\u{2060}' | '\u{feff}'
+}
+
+// Says what's wrong with a line of text that looks like a choice, an exercise or a fence.
+fn find_slip(line: Str) -> Problem? {
+  (indent, text) = unicode.split_prefix_where(line, is_spacing)
+  if text.starts_with("~~~") { return :tilde_fence }
+  (first_word, _) = unicode.split_prefix_where(text, char => not is_spacing(char))
+  if first_word != "-" and first_word != "##" { return none }
+  if indent.is_empty() { :odd_space } else { :indented_marker }
 }
 
 // A line that begins with three backticks or more, after `depth` spaces.
@@ -106,6 +123,8 @@ fn Parser.read_line(edit self, line: Str, line_number: Int) {
     @start_exercise(name.trim(), line_number)
   } else if after_marker(line, "-") is some(choice) {
     @add_choice(choice, line_number)
+  } else if find_slip(line) is some(problem) {
+    fail Mistake { line_number, problem }
   } else if not line.is_empty() {
     @add_text(line, line_number)
   }

@@ -79,6 +79,15 @@ test "a mistake names its line" {
 
   expect parse("# T\n## a\n```\nx") fails Mistake { line_number: 3, problem: :unclosed_code }
   expect parse("# T\n## a\nx\u{1b}y") fails Mistake { line_number: 3, problem: :control_character }
+  expect parse("# T\n## a\nx\n\t- 1") fails Mistake { line_number: 4, problem: :indented_marker }
+  expect parse("# T\n## a\nx\n-\u{a0}1") fails Mistake { line_number: 4, problem: :odd_space }
+  expect parse("# T\n## a\nx\n ~~~") fails Mistake { line_number: 4, problem: :tilde_fence }
+}
+
+test "a tab can follow a marker, and a line that only begins like one is text" {
+  expect parse("# T\n##\ta\n -1\n ##x\n ### x\n--\u{a0}\n~~x\n-\t1").exercises == [
+    Exercise { name: "a", lines: [" -1", " ##x", " ### x", "--\u{a0}", "~~x"], choices: ["  1"] },
+  ]
 }
 
 test "any lines are read as a lesson or refused" (lines: List<Text>) {
@@ -97,6 +106,9 @@ table CodeLine | written: Str     | shown: Str {
   title        | "# comment"      | "# comment"
   heading      | "## comment"     | "## comment"
   choice       | "- 1"            | "- 1"
+  indented     | "  - 1"          | "  - 1"
+  odd_space    | "##\u{a0}b"      | "##\u{a0}b"
+  tildes       | "~~~"            | "~~~"
 }
 
 type FenceWidth = Int where 3 <= it <= 5
@@ -129,7 +141,7 @@ fn write_parts(edit source: List<Text>, parts: [Part]) -> List<Text> {
   for at, part in parts {
     match part {
       :prose | :indented_prose => {
-        line: Text = if part is :prose { "Line {at}" } else { "  - line {at}" }
+        line: Text = if part is :prose { "Line {at}" } else { "  -{at} is a number" }
         source.push(line)
         shown.push(line)
       }

@@ -210,7 +210,7 @@ test "a new lesson file or limit reaches only new sessions" with scenarios {
     expect run_command("reply quiz.md --session s2 --text ''")
       == responds("CON Welcome\nOther\n1: Start")
 
-    write_file("quiz.md", "half saved")
+    write_file("quiz.md", each("half saved", "# Quiz\n ## slip"))
     expect send("1*2") == responds(product)
   })
 }
