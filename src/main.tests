@@ -1,8 +1,8 @@
 // These tests run the real main on a simulated machine.
 import tasks
 import server/scenarios {
-  CommandResult, check_all_or_nothing, check_concurrent, power_loss, read_file, run_command,
-  write_file,
+  CommandResult, check_all_or_nothing, check_concurrent, power_loss, main_host, read_file,
+  run_command, write_file,
 }
 import ./record { Answer, Record }
 
@@ -562,6 +562,16 @@ test "class reports a damaged student, and lists the others" with scenarios {
     outcome = run_command(command)
     expect outcome.exit_code == 1 and outcome.stdout == sound.stdout
     expect outcome.stderr.lines().size == 1 and outcome.stderr.contains("+254712345678")
+  })
+}
+
+test "class names a mistyped data folder, but one with no attempts is an empty class"
+    with scenarios {
+  with_tool(() => {
+    write_file("kept/note.txt", "No calls yet.\n")
+    expect run_command("class quiz.md --data kept --json") == responds("[]\n")
+    expect run_command("class quiz.md --data sesions --json")
+      == CommandResult { exit_code: 2, stderr: "pager: \"sesions\": no such file or folder\n" }
   })
 }
 
