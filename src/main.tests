@@ -1,4 +1,5 @@
 // These tests run the real main on a simulated machine.
+import file_details
 import tasks
 import server/scenarios {
   CommandResult, check_all_or_nothing, check_concurrent, power_loss, main_host, read_file,
@@ -572,6 +573,34 @@ test "class names a mistyped data folder, but one with no attempts is an empty c
     expect run_command("class quiz.md --data kept --json") == responds("[]\n")
     expect run_command("class quiz.md --data sesions --json")
       == CommandResult { exit_code: 2, stderr: "pager: \"sesions\": no such file or folder\n" }
+  })
+}
+
+// Moves a file or a folder away, and leaves a link that leads nowhere.
+fn break_link(name: Str) {
+  main_host().run_function(() => {
+    path = system.any_path(name)
+    io.rename(path, "{path}.moved")
+    file_details.make_symlink("nowhere", path)
+  })
+}
+
+test "whatever is broken on the way to a student's file, class names it" with scenarios {
+  with_tool(() => {
+    _ = dial("ben", [""], ben)
+    command = "class quiz.md {each("", "--json")} {each("", "--data sessions")}"
+    without_ann = run_command(command).stdout
+    _ = dial("a", [""])
+
+    names = student_file("+254712345678").split('/').map(name => name + "")
+    depth = each(1..=names.size)
+    broken = names[..depth].join("/")
+    break_link(broken)
+
+    outcome = run_command(command)
+    expect outcome.stderr == "pager: \"{broken}\": no such file or folder\n"
+    expect (outcome.exit_code, outcome.stdout)
+      == if depth == names.size { (1, without_ann) } else { (2, "") }
   })
 }
 
