@@ -48,7 +48,7 @@
 - A new call needs a lesson that can be laid out at its limit, even to carry on, since it may restart. If it's refused, it closes nothing.
 - A call whose first request failed part of the way has no record until that request is repeated. If the student has made another call for the lesson by then, it's closed.
 - A call's record is that of its whole attempt, or of the one that it was offered if it never left the Resume screen.
-- `class` needs a lesson that can be read, but uses only its title. It reports a student whose file is damaged or can't be read, lists the others, and exits with 1. That student's requests for the lesson are refused until the file is restored.
+- `class` needs a lesson that can be read, but uses only its title. It reports a student whose file is damaged, is a broken link or can't be read, lists the others, and exits with 1. That student's requests for the lesson are refused until the file is restored.
 
 ### Reminders
 - While an exercise's answer is taken back, the screen where it was given has a line under its heading, or under "Invalid": `Was: ` and the typed answer, or `Was: choice 2`. It's there however the student reaches that screen, and on no other. The exercise still counts as unanswered.

@@ -92,7 +92,9 @@ student's attempts at the lesson, and nobody else's.
 
 The exit code is 1 for a mistake in the lesson, a damaged file, a text that doesn't continue the
 session or a number that isn't the call's, and 2 for a wrong option or a file that can't be read or
-written. If `class` can't read a student's file, it says so, lists the others and exits with 1.
+written. If `class` can't read a student's file, it says so, lists the others and exits with 1. If
+the folder that `--data` names is missing, or a folder of the data is a broken link, it names that
+folder, prints no list and exits with 2. With no `--data` and no `./sessions`, the class is empty.
 
 ## Writing a lesson
 

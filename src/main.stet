@@ -108,9 +108,11 @@ fn sessions_folder(data: cli.File?) -> Path {
 // The id comes from the network, and encoding it makes any id one plain file name.
 fn session_path(folder: Path, id: Str) -> Path { "{folder}/{id.percent_encode()}.json" }
 
+fn students_folder(folder: Path) -> Path { "{folder}/students" }
+
 // A title can be of any length, so its hash names the lesson's folder.
 fn lesson_folder(folder: Path, title: Str) -> Path {
-  "{folder}/students/{codec.hex(sha256.sha256(title))}"
+  "{students_folder(folder)}/{codec.hex(sha256.sha256(title))}"
 }
 
 // Each student has a file of their own, so that a reply reads nobody else's.
@@ -220,8 +222,8 @@ fn save_student_request(folder: Path, lesson_path: Path, request: Request, phone
     load_deck(lesson_path, request.limit)
   }
 
-  io.make_private_folders("{folder}/students")
-  _lock = io.lock("{folder}/students/{phone.text()}.lock")
+  io.make_private_folders(students_folder(folder))
+  _lock = io.lock("{students_folder(folder)}/{phone.text()}.lock")
   update_student(folder, save_call(folder, id, phone, deck), request.text.text())
 }
 
@@ -285,9 +287,18 @@ fn print_record(lookup: Lookup) {
   io.write_stdout(if lookup.json { json.encode(record) + "\n" } else { record.report() })
 }
 
+fn is_broken_link(path: Path) -> Bool { io.exists(path) and io.stat(path) is none }
+
 // Returns the students who have a file for the lesson, in the order of their printed numbers.
 fn list_students(folder: Path, title: Str) -> List<Phone> {
-  names = io.list_names(lesson_folder(folder, title)) catch io.Error { reason: :missing, .. } { [] }
+  names = io.list_names(lesson_folder(folder, title)) catch io.Error { reason: :missing, .. } {
+    // These folders are made by the first call that needs them, but a broken link is lost data.
+    for path in [folder, students_folder(folder), lesson_folder(folder, title)] {
+      if is_broken_link(path) { fail io.error(path, :missing) }
+    }
+
+    []
+  }
 
   // A save that was cut short may have left a file with another kind of name.
   phones = names.filter_map(name => {
@@ -302,9 +313,11 @@ fn list_students(folder: Path, title: Str) -> List<Phone> {
 fn print_class(lesson_path: Path, listing: Listing) -> u8 {
   folder = sessions_folder(listing.data)
   title = load_lesson(lesson_path).title
+  if listing.data is not none and not io.exists(folder) { fail io.error(folder, :missing) }
+
   var entries = List<class.Entry>(), exit_code: u8 = 0
   for phone in list_students(folder, title) {
-    found = load_student(folder, title, phone) catch e {
+    found = decode_student(io.read(student_path(folder, title, phone)), title, phone) catch e {
       exit_code = match e {
         Refusal(refusal) => refusal.report()
         io.Error(cause) => io.report(1, "pager: {cause}")
