@@ -3,7 +3,7 @@ import file_details
 import tasks
 import server/scenarios {
   CommandResult, check_all_or_nothing, check_concurrent, power_loss, main_host, read_file,
-  run_command, write_file,
+  run_command, set_disk_fault, start_command, wait, write_file,
 }
 import ./record { Answer, Record }
 
@@ -681,5 +681,50 @@ test "of three calls that begin at once, just one can go on" with scenarios {
     openings = simulate(only: [], () => tasks.map_index(3, at => dial(ids[at], [""])))
     expect openings.sorted() == [resume, resume, welcome]
     expect ids.map(id => dial(id, ["1"])).sorted() == [welcome, continued, continued]
+  })
+}
+
+fn limit_file_size(bytes: Int) { main_host().edit_disk(disk => disk.max_file_size = bytes) }
+
+// There's room for a call's file, but not for that of a student who has answered.
+const nearly_full = 1024
+const roomy = 1 << 30
+
+test "after a slow save, the newer of two waiting calls goes on" with scenarios {
+  with_tool(() => {
+    _ = dial("old", ["", "1"])
+    set_disk_fault(:stalled(student_file("+254712345678")))
+    slow = start_command(call_request("old", "1*2"))
+    wait(1s)
+    a = start_command(call_request("a", ""))
+    wait(6.5s)
+    b = start_command(call_request("b", ""))
+    wait(500ms)
+
+    // The older call is the last to get its turn.
+    a.signal(:stop)
+    set_disk_fault(:ok)
+    expect slow.wait_for_exit(5s) == 0 and b.wait_for_exit(5s) == 0
+    a.signal(:cont)
+    expect a.wait_for_exit(5s) == 0
+
+    expect b.stdout() == resume
+    expect dial("b", ["1"]) == product
+    expect dial("a", ["1", "1*00"]) == continued
+    expect recorded_answers("b") == ["3"]
+  })
+}
+
+test "after two failed first requests, the newer call goes on" with scenarios {
+  with_tool(() => {
+    _ = dial("old", ["", "1", "1*2"])
+    limit_file_size(nearly_full)
+    for id in ["a", "b"] { expect run_command(call_request(id, "")).exit_code == 2 }
+    limit_file_size(roomy)
+
+    for id in each(["a", "b"], ["b", "a"]) { _ = dial(id, [""]) }
+    expect dial("b", [""]) == resume
+    expect dial("a", ["", "1", "1*00"]) == continued
+    expect dial("b", ["1"]) == product
   })
 }
