@@ -19,6 +19,7 @@
 13. A reminder is of my own latest answer to that exercise, in this attempt, and never of any other.
 14. A reminder changes nothing about what my keys do, or what's recorded.
 15. A slip in spacing never silently loses a choice or an exercise.
+16. My newest call is never ended by an older one, however long either waited or however often it failed.
 
 ## Other rules
 - A lesson opens with a Start screen and closes with a Finish screen, from which the last answer can still be changed. Nothing changes a finished session.
@@ -46,7 +47,9 @@
 - Carry on shows the screen that the student was on, without any "Invalid", and the attempt keeps its own screens. Restart begins the next attempt, with the lesson and limit that the call began with. Nothing on the Resume screen goes into the history.
 - A new call's first request closes the student's earlier calls for that lesson, except those that finished it. Every later request of a closed call changes nothing, and gets `END Continued in a newer call.`
 - A new call needs a lesson that can be laid out at its limit, even to carry on, since it may restart. If it's refused, it closes nothing.
-- A call whose first request failed part of the way has no record until that request is repeated. If the student has made another call for the lesson by then, it's closed.
+- A student's newest call is the one whose first request reached the program last, however long it waited, and whatever the date is set to. A first request that saved nothing of its call counts from its repeat.
+- An older call whose first request is waiting, or failed part of the way, may still begin, until a newer one has. After that it's closed, and has no record. It has none before it begins, either.
+- If a student's `.arrival` file is damaged, their new calls are refused until it's removed.
 - A call's record is that of its whole attempt, or of the one that it was offered if it never left the Resume screen.
 - `class` needs a lesson that can be read, but uses only its title. It reports a student whose file is damaged, is a broken link or can't be read, lists the others, and exits with 1. That student's requests for the lesson are refused until the file is restored.
 
@@ -57,7 +60,8 @@
 - A choice's reminder is whole or left out, since part of a number would name another choice.
 
 ### Limits
-- The gateway gives no time or sequence number, so a student's newest call is the one whose first request arrived last. If an earlier call's first request is held up until after a later call's, or was killed before it saved anything and is then repeated, it looks like a new call and closes the later one. No answer is lost, and the student can dial again.
+- The gateway gives no time or sequence number, so calls are ordered by when they reach the program. If an earlier call's first request is held up on the way until after a later call's, it looks like a new call and closes the later one. So does its repeat, if the first request has saved nothing by then. No answer is lost, and the student can dial again.
+- Arrivals are timed by the machine's uptime, so one machine has to take all of a student's requests. After a restart, a new call is taken for an older one if the uptime passes that of the student's previous call in the moment before the new one is saved. They can dial again.
 - The gateway has to follow the usual USSD convention: a session id, the replies so far as one text, and a response that begins with `CON ` or `END `.
 - The limit counts the screen's UTF-8 bytes, without the `CON ` or `END ` that the gateway strips. A network that counts GSM characters charges two for each of `[]{}|\^~`, and sends far less of a screen with a character outside its alphabet, so such lessons need a lower limit.
 - The gateway mustn't use an id again. A reused id is taken for the old call, even under another lesson, or is refused if it names another student. On a disk that ignores case, ids mustn't differ only in case either.

@@ -88,7 +88,8 @@ a call's attempt, across all of its calls.
 
 Each session is a file in `./sessions`, or in the folder that `--data` names. Below that, `students`
 has a folder for each lesson, with a file for each student's attempts. A reply reads all of that
-student's attempts at the lesson, and nobody else's.
+student's attempts at the lesson, and nobody else's. `students` also has a small `.arrival` file for
+each student, which keeps their calls in the order in which they came.
 
 The exit code is 1 for a mistake in the lesson, a damaged file, a text that doesn't continue the
 session or a number that isn't the call's, and 2 for a wrong option or a file that can't be read or
@@ -155,13 +156,15 @@ lesson, along with any answers that it carried on from earlier calls.
 These are proved of one student's calls for one lesson:
 
 - **Only the newest call moves the lesson.** Once a call has been saved in the student's file, no
-  request of an earlier one changes anything. Before that, there's a known bug: if two calls' first
-  requests both fail and are repeated, the older call can carry on, and the newer is then ended
-  without being offered Resume (see REVIEWS.md).
+  request of one that came earlier changes anything.
+- **The newest call is never closed by an older one,** in whatever order their requests are taken.
+- **Calls are ordered by the uptimes at which they came,** whichever is saved first. A new call is
+  put before the student's latest only if that one's uptime is from while the new one was waiting.
+  That the uptime is read before any waiting, and that each arrival is saved, is only tested.
 - **Every screen fits its call's limit,** including the Resume screen and those of an attempt that
   began in another call.
-- **Resume does what it says.** Apart from that bug, a new call opens on it exactly when the latest
-  attempt is unfinished and its limit is no higher than the call's. `1` shows the screen that the
+- **Resume does what it says.** Unless a later call has begun, a new call opens on it exactly when
+  the latest attempt is unfinished and its limit is no higher than the call's. `1` shows the screen that the
   student was on, with the same answers and the same way back. `2` begins the next attempt on the
   call's own lesson. Nothing that's sent there changes any history. It's only tested that those keys
   still work after an invalid reply, and that the screen doesn't come back later in the call.

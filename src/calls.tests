@@ -1,6 +1,7 @@
 // Compares a student's calls with a model of the rules for them. The model keeps each attempt as a
 // list of replies, and finds its screen by sending them all in one call that never drops.
 import json
+import ./arrival { Arrival }
 import ./layout { Deck }
 import ./lesson
 import ./phone { Phone }
@@ -81,7 +82,14 @@ type Trial { student: Student, calls: List<Call> = [], model: Model = Model {} }
 
 fn Trial.dial(edit self, edition: Edition, request: Str) {
   at = @calls.size
-  @calls.push(Call { phone: @student.phone, id: "{at}", deck: edition.deck(), earlier_calls: at })
+  @calls.push(Call {
+    phone: @student.phone,
+    id: "{at}",
+    deck: edition.deck(),
+    earlier_calls: at,
+    arrival: Arrival { uptime: at },
+  })
+
   @model.dial(edition, request)
   @deliver(at, request)
 }

@@ -5,6 +5,8 @@ import io
 import json
 import sha256
 import system
+import unix
+import ./arrival { Arrival }
 import ./class
 import ./layout { Deck, Limit }
 import ./lesson { Lesson }
@@ -166,6 +168,8 @@ fn load_student(folder: Path, title: Str, phone: Phone) -> Student {
   decode_student(read_if_present(student_path(folder, title, phone)), title, phone)
 }
 
+fn uptime() -> Int { unix.Process.read_clock(:since_boot) }
+
 // Applies the request to what's saved, and returns what its call then shows.
 fn save_request(lesson_path: Path, request: Request) -> Stage {
   claim if succeeds { io.update returned _ }
@@ -179,10 +183,11 @@ fn save_request(lesson_path: Path, request: Request) -> Stage {
 
   claim before load_deck(_, limit) { limit == request.limit }
 
+  came = uptime()  // Any use of a file may wait, so this comes first.
   folder = sessions_folder(request.data)
   io.make_private_folders(folder)
   if request.phone is some(phone) {
-    save_student_request(folder, lesson_path, request, phone)
+    save_student_request(folder, lesson_path, request, phone, came)
   } else {
     saved = update_session(folder, lesson_path, request)
     :in_lesson(saved, saved.deck.limit)
@@ -210,33 +215,58 @@ fn update_session(folder: Path, lesson_path: Path, request: Request) -> Session 
   updated else panic("io.update calls its closure before it succeeds")
 }
 
-// A first request saves its call, and then the student. Their requests take turns across both
-// writes, so that their calls begin in the order in which they were saved.
-fn save_student_request(folder: Path, lesson_path: Path, request: Request, phone: Phone) -> Stage {
+// A first request saves its call, and only then waits for its turn at the student's file. So the
+// call keeps its place among the others, even if that fails or a repeat gets there first.
+fn save_student_request(
+  folder: Path,
+  lesson_path: Path,
+  request: Request,
+  phone: Phone,
+  came: Int,
+) -> Stage {
   id = request.session.text()
-
-  // This comes first, so that a wrong number or a wrong lesson doesn't leave a lock file.
-  deck = if read_if_present(session_path(folder, id)) is some(saved) {
-    decode_call(saved, phone).deck
+  call = if read_if_present(session_path(folder, id)) is some(saved) {
+    decode_call(saved, phone)
   } else {
-    load_deck(lesson_path, request.limit)
+    deck = load_deck(lesson_path, request.limit)
+    caller = load_student(folder, deck.title, phone)
+    placed = save_arrival(folder, caller, came)
+    earlier_calls = caller.visits.count(visit => visit.arrival <= placed)
+    Call { phone, id, deck, earlier_calls, arrival: placed }
   }
 
-  io.make_private_folders(students_folder(folder))
-  _lock = io.lock("{students_folder(folder)}/{phone.text()}.lock")
-  update_student(folder, save_call(folder, id, phone, deck), request.text.text())
+  update_student(folder, save_call(folder, call), request.text.text())
 }
 
-// Returns how the call began, which is saved now if this is its first request.
-fn save_call(folder: Path, id: Str, phone: Phone, deck: Deck) -> Call {
-  var updated: Call? = none
-  io.update(session_path(folder, id), contents => {
-    call = if contents is some(saved) {
-      decode_call(saved, phone)
+// Returns a new call's place among the student's. Their latest arrival has a file of its own, since
+// a call that failed part of the way isn't in theirs.
+fn save_arrival(folder: Path, caller: Student, came: Int) -> Arrival {
+  io.make_private_folders(students_folder(folder))
+  var placed: Arrival? = none
+  io.update("{students_folder(folder)}/{caller.phone.text()}.arrival", contents => {
+    var latest = if contents is some(saved) {
+      json.decode_saved<Arrival>(saved) catch e {
+        fail Refusal { message: "the file {caller.phone}.arrival is damaged, so remove it: {e}" }
+      }
     } else {
-      Call { phone, id, deck, earlier_calls: load_student(folder, deck.title, phone).visits.size }
+      Arrival {}
     }
 
+    // The file may have been lost, or replaced by an older copy.
+    for visit in caller.visits { latest = max(latest, visit.arrival) }
+    own = arrival.place(latest, came, uptime())
+    placed = own
+    json.encode(max(latest, own)).into_bytes()
+  })
+
+  placed else panic("io.update calls its closure before it succeeds")
+}
+
+// Returns how the call began, which is as `proposed` unless another request has saved it first.
+fn save_call(folder: Path, proposed: Call) -> Call {
+  var updated: Call? = none
+  io.update(session_path(folder, proposed.id), contents => {
+    call = if contents is some(saved) { decode_call(saved, proposed.phone) } else { proposed }
     encoded = json.encode(call).into_bytes()
     updated = call
     encoded

@@ -2,8 +2,9 @@
 import file_details
 import tasks
 import server/scenarios {
-  CommandResult, HostProcess, move_clock, check_all_or_nothing, check_concurrent, power_loss,
-  main_host, read_file, run_command, set_disk_fault, start_command, wait, write_file,
+  CommandResult, HostProcess, remove_file, becomes_true, move_clock, check_all_or_nothing,
+  check_concurrent, power_loss, main_host, read_file, run_command, set_disk_fault, start_command,
+  wait, write_file,
 }
 import ./record { Answer, Record }
 
@@ -340,7 +341,7 @@ test "each request has to name the student that its call's first did" with scena
     expect run_command(wrong) == refused("--phone doesn't match this session's first request")
     expect files.map(path => read_file(path)) == before
     expect read_file(student_file("+254722000111")) is none
-    expect read_file("sessions/students/+254722000111.lock") is none
+    expect read_file("sessions/students/+254722000111.arrival") is none
   })
 }
 
@@ -660,7 +661,6 @@ test "a student's requests at once act as if one came after the other" with scen
       (call_request("a", "1*1"), call_request("b", "")),
       (call_request("b", ""), call_request("a", "1*1")),
       (call_request("b", ""), call_request("b", "")),
-      (call_request("b", ""), call_request("c", "")),
     )
 
     check_concurrent(first, second)
@@ -679,8 +679,13 @@ test "of three calls that begin at once, just one can go on" with scenarios {
   with_tool(() => {
     ids = ["a", "b", "c"]
     openings = simulate(only: [], () => tasks.map_index(3, at => dial(ids[at], [""])))
-    expect openings.sorted() == [resume, resume, welcome]
-    expect ids.map(id => dial(id, ["1"])).sorted() == [welcome, continued, continued]
+
+    // A call is closed at once if a later one gets its turn first.
+    offers = openings.count(opening => opening == resume)
+    expect openings.count(opening => opening == welcome) == 1
+    expect openings.count(opening => opening == continued) == 2 - offers
+    expect ids.map(id => dial(id, ["1"])).sorted()
+      == [if offers == 0 { sum } else { welcome }, continued, continued]
   })
 }
 
@@ -690,11 +695,24 @@ fn limit_file_size(bytes: Int) { main_host().edit_disk(disk => disk.max_file_siz
 const nearly_full = 1024
 const roomy = 1 << 30
 
+// Starts a command, which stops in the middle of saving Ann's file, until it gets :cont.
+fn start_slow_save(command: Str) -> HostProcess {
+  set_disk_fault(:slow(1s))
+  process = start_command(command)
+  expect becomes_true(1m, () => {
+    main_host()
+      .edit_disk(disk => disk.files.any((name, _) => name.contains("/.+254712345678.json")))
+  })
+
+  process.signal(:stop)
+  set_disk_fault(:ok)
+  process
+}
+
 test "after a slow save, the newer of two waiting calls goes on" with scenarios {
   with_tool(() => {
     _ = dial("old", ["", "1"])
-    set_disk_fault(:stalled(student_file("+254712345678")))
-    slow = start_command(call_request("old", "1*2"))
+    slow = start_slow_save(call_request("old", "1*2"))
     wait(1s)
     a = start_command(call_request("a", ""))
     wait(6.5s)
@@ -703,7 +721,7 @@ test "after a slow save, the newer of two waiting calls goes on" with scenarios 
 
     // The older call is the last to get its turn.
     a.signal(:stop)
-    set_disk_fault(:ok)
+    slow.signal(:cont)
     expect slow.wait_for_exit(5s) == 0 and b.wait_for_exit(5s) == 0
     a.signal(:cont)
     expect a.wait_for_exit(5s) == 0
@@ -729,6 +747,54 @@ test "after two failed first requests, the newer call goes on" with scenarios {
   })
 }
 
+test "two calls that are repeated at once act as if one came after the other" with scenarios {
+  with_tool(() => {
+    _ = dial("old", ["", "1", "1*2"])
+    limit_file_size(nearly_full)
+    for id in ["a", "b"] { expect run_command(call_request(id, "")).exit_code == 2 }
+    limit_file_size(roomy)
+
+    (first, second) = each(("a", "b"), ("b", "a"))
+    check_concurrent(call_request(first, ""), call_request(second, ""))
+  })
+}
+
+const arrival_file = "sessions/students/+254712345678.arrival"
+
+// A simulated machine's uptime never begins again, so this makes the earlier calls' look higher.
+fn restart_machine() {
+  for path in [arrival_file + "", student_file("+254712345678"), "sessions/a.json"] {
+    contents = read_file(path) else panic("{path} has been saved")
+    write_file(path, contents.replace(`"uptime":`, `"uptime":1000`))
+  }
+}
+
+test "a new call is the newest after a restart, even if the arrivals were lost" with scenarios {
+  with_tool(() => {
+    _ = dial("old", ["", "1", "1*2"])
+    limit_file_size(nearly_full)
+    expect run_command(call_request("a", "")).exit_code == 2
+    limit_file_size(roomy)
+    restart_machine()
+    move_clock(-1h)
+    if each(false, true) { remove_file(arrival_file) }
+
+    expect dial("b", [""]) == resume
+    expect dial("a", [""]) == continued
+    expect dial("b", ["1"]) == product
+  })
+}
+
+test "a damaged file of arrivals refuses only new calls" with scenarios {
+  with_tool(() => {
+    _ = dial("a", ["", "1"])
+    write_file(arrival_file, "[")
+    outcome = run_command(call_request("b", ""))
+    expect outcome.exit_code == 1 and outcome.stderr.contains("+254712345678.arrival is damaged")
+    expect dial("a", ["1*2"]) == product
+  })
+}
+
 // What happens to a call's first request, or to a repeat of it.
 type Fate = goes_through | saves_nothing | fails_part_way | held_before_saving
 
@@ -745,9 +811,9 @@ type Redialing {
   held: List<SentRequest> = [],
 }
 
-// Starts a command, which stops when it comes to that file, until it gets :cont.
-fn start_held(command: Str, path: Str) -> HostProcess {
-  set_disk_fault(:stalled(path), optional: true)
+// Starts a command, which stops if it comes to read the lesson, until it gets :cont.
+fn start_held(command: Str) -> HostProcess {
+  set_disk_fault(:stalled("quiz.md"), optional: true)
   process = start_command(command)
   wait(1s)
   process.signal(:stop)
@@ -764,7 +830,7 @@ fn Redialing.send(edit self, call: Int, fate: Fate) {
   if fate is :fails_part_way { limit_file_size(nearly_full) }
   command = call_request("c{call}", "")
   is_held = fate is :held_before_saving
-  process = if is_held { start_held(command, "quiz.md") } else { start_command(command) }
+  process = if is_held { start_held(command) } else { start_command(command) }
   wait(2s)
   limit_file_size(roomy)
 
@@ -801,7 +867,7 @@ test "however a student's calls wait or fail, the one that came last is the one 
   set_time_limit(120s)
   with_tool(() => {
     _ = dial("old", ["", "1", "1*2"])
-    slow = start_held(call_request("old", "1*2"), student_file("+254712345678"))
+    slow = start_slow_save(call_request("old", "1*2"))
     if not is_behind_slow_save { slow.signal(:cont) }
     wait(1s)
 

@@ -1,5 +1,6 @@
 // One student's attempts at one lesson, and the calls in which they made them.
 import json { Json }
+import ./arrival { Arrival }
 import ./gateway
 import ./layout { Deck, Limit }
 import ./offer { Offer }
@@ -10,14 +11,15 @@ import ./session { Session, UnrelatedRequest, carries_on }
 pub data Call {
   phone: Phone,
   id: Text,
-  deck: Deck,           // the lesson, at the call's limit
-  earlier_calls: Size,  // how many visits the student had when its first request came
+  deck: Deck,                // the lesson, at the call's limit
+  earlier_calls: Size,       // how many visits the student had when its first request came
+  arrival: Arrival? = none,  // none if an earlier release saved the call
 }
 
 pub Call is Json { is_saved = true }
 
 // Where a call stands among the student's. `attempt` is a position in their attempts.
-pub data Visit { id: Text, attempt: Size, is_closed: Bool = false }
+pub data Visit { id: Text, attempt: Size, is_closed: Bool = false, arrival: Arrival = Arrival {} }
 
 pub type Student {
   pub readonly phone: Phone,
@@ -61,6 +63,13 @@ pub fn Student.new(take phone: Phone, lesson: Str) -> Student {
 
 fn Student.find_visit(self, id: Str) -> Int? { @visits.find_where(visit => visit.id == id) }
 
+// Whether a call that came after this one has begun. With no arrival to go by, that's any that has
+// begun since this one was saved.
+fn Student.has_later_call(self, call: Call) -> Bool {
+  arrival = call.arrival else return @visits.size > call.earlier_calls
+  @visits.any(visit => visit.arrival > arrival)
+}
+
 // Returns the attempt that a call is on or is offered, or else was when it ended.
 pub fn Student.attempt_of(self, call: Call) -> Session? {
   @attempts[@visits[try @find_visit(call.id)].attempt]
@@ -78,11 +87,15 @@ pub fn Student.receive(edit self, call: Call, request: Str) -> Stage {
 
   // A new call becomes the newest, which makes every other an earlier one for good.
   claim if (old self).is_new(call) {
-    succeeds and @visits.size == old @visits.size + 1 and @visits[@visits.size - 1].id == call.id
+    succeeds
+      and @visits.size == old @visits.size + 1
+      and @visits[@visits.size - 1].id == call.id
+      and @visits[@visits.size - 1].arrival == (call.arrival else Arrival {})
   }
 
-  claim @visits.size >= old @visits.size
-    and every at, visit in old @visits { @visits[at].id == visit.id }
+  claim @visits.size >= old @visits.size and every at, visit in old @visits {
+    @visits[at].id == visit.id and @visits[at].arrival == visit.arrival
+  }
 
   // An earlier call is either closed, or has finished the lesson.
   claim if (old self).is_earlier(call) {
@@ -135,8 +148,8 @@ pub fn Student.receive(edit self, call: Call, request: Str) -> Stage {
   }
 
   at = @find_visit(call.id) else {
-    // If its first request was cut short, a newer call may have begun before the repeat came.
-    return if @visits.size > call.earlier_calls { :closed } else { @begin_call(call, request) }
+    // A newer call may have begun while its first request was waiting, or before that was repeated.
+    return if @has_later_call(call) { :closed } else { @begin_call(call, request) }
   }
 
   visit = @visits[at]
@@ -151,10 +164,12 @@ spec fn Student.has_call(self, call: Call) -> Bool {
   any visit in @visits { visit.id == call.id }
 }
 
-// Another call has begun since this one's first request.
+// A call that came after this one has begun.
 spec fn Student.is_earlier(self, call: Call) -> Bool {
   if @has_call(call) {
     any at in 0..@visits.size - 1 { @visits[at].id == call.id }
+  } else if call.arrival is some(arrival) {
+    any visit in @visits { visit.arrival > arrival }
   } else {
     @visits.size > call.earlier_calls
   }
@@ -193,7 +208,12 @@ fn Student.begin_call(edit self, call: Call, request: Str) -> Stage {
   }
 
   if @offer is none { @attempts.push(Session(call.deck, request)) }
-  @visits.push(Visit { id: call.id, attempt: @attempts.size - 1 })
+  @visits.push(Visit {
+    id: call.id,
+    attempt: @attempts.size - 1,
+    arrival: call.arrival else Arrival {},
+  })
+
   @newest_stage(call)
 }
 
@@ -251,8 +271,15 @@ pub fn earlier_call_is_harmless(
   between: [(Call, Text)],
   request: Str,
 ) -> Bool {
-  // The earlier call has begun, or at least was saved, before the newer one.
-  require earlier.earlier_calls <= student.visits.size, newer.earlier_calls == student.visits.size
+  // The earlier call has begun, or at least came, before the newer one.
+  require student.find_visit(earlier.id) is not none
+    or if earlier.arrival is some(arrival) {
+      newer.arrival is some(later) and arrival < later
+    } else {
+      earlier.earlier_calls <= student.visits.size
+    }
+
+  require not student.has_later_call(newer)
   require newer.id != earlier.id, student.visits.all(visit => visit.id != newer.id)
   require between.all(((from, _)) => from.id != earlier.id or from == earlier)
   require not between.is_empty(), between[0].0 == newer
@@ -269,6 +296,37 @@ pub fn earlier_call_is_harmless(
   _ = current.receive(earlier, request) catch UnrelatedRequest {} { return current == before }
   current == before
 }
+
+// The call that came last is never closed, whichever of the others' requests get in before its own.
+pub fn newest_call_stays_open(
+  take student: Student,
+  newest: Call,
+  between: [(Call, Text)],
+  request: Str,
+) -> Bool {
+  require student.visits.all(visit => visit.id != newest.id and came_before(visit.arrival, newest))
+  require between.all(((from, _)) => {
+    from == newest
+      or (from.id != newest.id and from.arrival is some(at) and came_before(at, newest))
+  })
+
+  require newest.arrival is not none
+  claim result
+
+  var current = student
+  for (from, text) in between {
+    invariant not current.is_earlier(newest)
+    invariant not current.has_call(newest)
+      or current.visits[current.visits.size - 1].arrival == newest.arrival
+
+    _ = current.receive(from, text) catch UnrelatedRequest {} { continue }
+  }
+
+  stage = current.receive(newest, request) catch UnrelatedRequest {} { return true }
+  stage is not :closed
+}
+
+fn came_before(arrival: Arrival, call: Call) -> Bool { call.arrival is some(own) and arrival < own }
 
 // Past the Resume screen, the newest call treats a request just as a call with no number does. So
 // what's proved of a session holds for it too.

@@ -143,6 +143,15 @@ test "a call that was saved but never began is closed by one that has begun sinc
   expect student == before
 }
 
+test "a call that an earlier release saved is older than one that has an arrival" {
+  var student = dropped()
+  older = call("b")
+  newer = Call { ..call("b"), id: "newer", arrival: Arrival { uptime: 1 } }
+  if each(false, true) { expect student.send(older, [""]) == resume }
+  expect student.send(newer, [""]) == resume
+  expect student.send(older, [""]) == continued
+}
+
 test "a saved student is refused if their calls don't match their attempts" {
   var student = new_student()
   _ = student.send(call("a"), [""])

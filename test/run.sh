@@ -74,6 +74,18 @@ same "$(grep -l '^CON Q2/2$' call* | wc -l)" 1
 same "$("$PROGRAM" class quiz.md)" '+254712345678 attempt 1: 1/2 answered, not finished
   a: chose 1 "yes"'
 
+# Two first requests fail on a nearly full disk, and are repeated. The newer call is the one left.
+for order in 'a b' 'b a'; do
+  for call in a b; do
+    status=0
+    (ulimit -f 2; dial quiz.md "$call, $order" '') 2> /dev/null || status=$?
+    same $status 2
+  done
+  for call in $order; do dial quiz.md "$call, $order" '' > /dev/null; done
+  same "$(dial quiz.md "a, $order" 1)" 'END Continued in a newer call.'
+  same "$(dial quiz.md "b, $order" 1 | sed -n 1p)" 'CON Q2/2'
+done
+
 # A hundred other students dial at once, and all of them are listed, in order.
 for student in $(seq 100 199); do dial quiz.md "s$student" '' "0722000$student" > /dev/null & done
 wait
