@@ -890,3 +890,23 @@ test "however a student's calls wait or fail, the one that came last is the one 
     }
   })
 }
+
+const progress_missing = "the saved progress of this call is missing, so dial again"
+
+test "a reply is refused if the student's file has lost its call" with scenarios {
+  with_tool(() => {
+    path = student_file("+254712345678")
+    _ = dial("old", ["", "1", "1*2"])
+    older_copy = read_file(path) else panic("Ann has called")
+    expect dial("a", ["", "1"]) == product
+    is_removed = each(true, false)
+    if is_removed { remove_file(path) } else { write_file(path, older_copy) }
+
+    for text in ["1*x", "1*x", "1"] {
+      expect run_command(call_request("a", text)) == refused(progress_missing)
+    }
+
+    expect read_file(path) == if is_removed { none } else { older_copy }
+    expect dial("b", [""]) == if is_removed { welcome } else { resume }
+  })
+}
