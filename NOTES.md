@@ -1,6 +1,7 @@
 # Notes
 
 ## Open questions
+- **Should the newest call ever be told that it's closed?** The ticket says that a call which the student's file doesn't know is still told so wherever it was before. That could include the newest call, if it sends a reply after a failed first request and an older call has begun, or if a restored file has only older calls. Rules 9 and 16 outrank that, so there it's told that its progress is missing.
 - **What should a reminder do when it doesn't fit?** A screen may already be full, and an answer can be of any length or have a line break in it. Rules 1, 2 and 8 outrank the reminder, and making room would change what `screens` prints and what the keys do. So the reminder is shortened, or left out, as "Reminders" says below. The early screens of a long exercise are usually nearly full, so a choice on one of them often gets none. Keeping room for it would need a new layout, for new attempts only.
 
 ## Rules that must always hold
@@ -20,6 +21,7 @@
 14. A reminder changes nothing about what my keys do, or what's recorded.
 15. A slip in spacing never silently loses a choice or an exercise.
 16. My newest call is never ended by an older one, however long either waited or however often it failed.
+17. A reply never starts my call again.
 
 ## Other rules
 - A lesson opens with a Start screen and closes with a Finish screen, from which the last answer can still be changed. Nothing changes a finished session.
@@ -49,6 +51,8 @@
 - A new call needs a lesson that can be laid out at its limit, even to carry on, since it may restart. If it's refused, it closes nothing.
 - A student's newest call is the one whose first request reached the program last, however long it waited, and whatever the date is set to. A first request that saved nothing of its call counts from its repeat.
 - An older call whose first request is waiting, or failed part of the way, may still begin, until a newer one has. After that it's closed, and has no record. It has none before it begins, either.
+- Only a call's first request, or a repeat with the same text, can begin it. Any other request of a call that the student's file doesn't know changes nothing. It's told that it's closed if the file has a later call, and more calls than when this one came. Otherwise it exits with 1.
+- A call that was saved before calls had arrivals can be begun by any request, unless another has begun since it was saved.
 - If a student's `.arrival` file is damaged, their new calls are refused until it's removed.
 - A call's record is that of its whole attempt, or of the one that it was offered if it never left the Resume screen.
 - `class` needs a lesson that can be read, but uses only its title. It reports a student whose file is damaged, is a broken link or can't be read, lists the others, and exits with 1. That student's requests for the lesson are refused until the file is restored.
@@ -65,6 +69,7 @@
 - The gateway has to follow the usual USSD convention: a session id, the replies so far as one text, and a response that begins with `CON ` or `END `.
 - The limit counts the screen's UTF-8 bytes, without the `CON ` or `END ` that the gateway strips. A network that counts GSM characters charges two for each of `[]{}|\^~`, and sends far less of a screen with a character outside its alphabet, so such lessons need a lower limit.
 - The gateway mustn't use an id again. A reused id is taken for the old call, even under another lesson, or is refused if it names another student. On a disk that ignores case, ids mustn't differ only in case either.
+- A call with no number has only its session's file. If that's lost, or if a student's call loses both of its files, the next reply looks like a first request, and starts the call again.
 - After a request that failed, the gateway has to repeat it or hang up. Whatever a request adds to the latest one that was saved is a single reply, so if the student is asked again, `7` and `7` are recorded as `7*7`.
 - A blank first reply leaves the gateway's text empty, so it looks like a repeat and gets no notice. A `1` after it arrives as `*1`, so it's invalid and has to be sent again.
 - A line that looks like a choice or a key is shown as it was written. So with the code `2: print(y)` above the choice `2: line 1`, a student who means the code picks the choice. Python's `...` can also pass for the rest of a cut line.

@@ -79,6 +79,9 @@ new call's, the call opens with this. Otherwise it begins a new attempt.
 From then on, the first call gets only `END Continued in a newer call.` `record` prints the whole of
 a call's attempt, across all of its calls.
 
+If the student's file is lost during a call, or replaced by a copy from before it, the call's replies
+are refused with `the saved progress of this call is missing`, and the student can dial again.
+
 `pager class lessons/python.md` lists every student's attempts, and also takes `--json`.
 
     +254712345678 attempt 1: 1/3 answered, not finished
@@ -91,11 +94,13 @@ has a folder for each lesson, with a file for each student's attempts. A reply r
 student's attempts at the lesson, and nobody else's. `students` also has a small `.arrival` file for
 each student, which keeps their calls in the order in which they came.
 
-The exit code is 1 for a mistake in the lesson, a damaged file, a text that doesn't continue the
-session or a number that isn't the call's, and 2 for a wrong option or a file that can't be read or
-written. If `class` can't read a student's file, it says so, lists the others and exits with 1. If
-the folder that `--data` names is missing, or a folder of the data is a broken link, it names that
-folder, prints no list and exits with 2. With no `--data` and no `./sessions`, the class is empty.
+The exit code is 1 for a mistake in the lesson, a damaged file, missing progress, a text that
+doesn't continue the session or a number that isn't the call's, and 2 for a wrong option or a file
+that can't be read or written.
+
+If `class` can't read a student's file, it says so, lists the others and exits with 1. If the folder
+that `--data` names is missing, or a folder of the data is a broken link, it names that folder,
+prints no list and exits with 2. With no `--data` and no `./sessions`, the class is empty.
 
 ## Writing a lesson
 
@@ -161,6 +166,9 @@ These are proved of one student's calls for one lesson:
 - **Calls are ordered by the uptimes at which they came,** whichever is saved first. A new call is
   put before the student's latest only if that one's uptime is from while the new one was waiting.
   That the uptime is read before any waiting, and that each arrival is saved, is only tested.
+- **A reply never begins a call.** If the student's file doesn't know the call, a request with any
+  text but that of its first changes nothing, and is refused or told that the call is closed. That
+  the first text is saved with the call is only tested, and calls of earlier releases don't have it.
 - **Every screen fits its call's limit,** including the Resume screen and those of an attempt that
   began in another call.
 - **Resume does what it says.** Unless a later call has begun, a new call opens on it exactly when
@@ -177,13 +185,13 @@ as damaged: its screens fit and lead to each other, its exercises have different
 is on a screen that exists, and the answers are those of the exercises behind them. A student's
 file is checked in the same way for each attempt. It also has to name that student and lesson, and
 have its newest call on its latest attempt, and every other closed or finished. An edit that passes
-those checks, such as a changed line or answer, isn't noticed. Nor is a file that has been removed,
-or replaced by an older copy.
+those checks, such as a changed line or answer, isn't noticed. A student's file that has been
+removed, or replaced by an older copy, is noticed only by the calls that it no longer knows.
 
 These are only tested:
 
-- That reading a lesson file keeps its lines, indentation and choices. It's proved only that each
-  exercise has some lines, and a name of its own.
+- That reading a lesson file keeps its lines, indentation and choices, and refuses a slip in their
+  spacing. It's proved only that each exercise has some lines, and a name of its own.
 - Where a line is cut and where a screen ends, and whether a lesson with less room is refused.
 - How much of a shortened reminder is kept, when it's left out instead, and that it stops at line
   breaks other than a newline.
@@ -198,5 +206,6 @@ These are only tested:
 
 Whole sessions are also compared with a model that reads only the screens' text, on generated
 lessons, replies and repeats. A student's calls are compared with a model in which no call drops.
+The whole program is run on generated calls that wait, fail, are repeated and lose their file.
 
 It hasn't been tried against a real gateway or handset. NOTES.md has the limits and an open question.

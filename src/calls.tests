@@ -88,6 +88,7 @@ fn Trial.dial(edit self, edition: Edition, request: Str) {
     deck: edition.deck(),
     earlier_calls: at,
     arrival: Arrival { uptime: at },
+    first_request: request,
   })
 
   @model.dial(edition, request)

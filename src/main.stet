@@ -12,7 +12,7 @@ import ./layout { Deck, Limit }
 import ./lesson { Lesson }
 import ./phone { Phone }
 import ./session { Session, UnrelatedRequest }
-import ./student { Call, Stage, Student }
+import ./student { Call, MissingProgress, Stage, Student }
 
 // Shows programming exercises as phone menu screens, and records the answers.
 type Command =
@@ -232,7 +232,7 @@ fn save_student_request(
     caller = load_student(folder, deck.title, phone)
     placed = save_arrival(folder, caller, came)
     earlier_calls = caller.visits.count(visit => visit.arrival <= placed)
-    Call { phone, id, deck, earlier_calls, arrival: placed }
+    Call { phone, id, deck, earlier_calls, arrival: placed, first_request: request.text.text() }
   }
 
   update_student(folder, save_call(folder, call), request.text.text())
@@ -388,6 +388,8 @@ fn main() -> u8 {
       Refusal(refusal) => refusal.report()
       UnrelatedRequest(_) =>
         io.report(1, "pager: the text doesn't continue this session's earlier requests")
+      MissingProgress(_) =>
+        io.report(1, "pager: the saved progress of this call is missing, so dial again")
       WrongCaller(_) => io.report(1, "pager: --phone doesn't match this session's first request")
       io.Error(cause) => io.report(2, "pager: {cause}")
     }

@@ -11,12 +11,22 @@ import ./session { Session, UnrelatedRequest, carries_on }
 pub data Call {
   phone: Phone,
   id: Text,
-  deck: Deck,                // the lesson, at the call's limit
-  earlier_calls: Size,       // how many visits the student had when its first request came
-  arrival: Arrival? = none,  // none if an earlier release saved the call
+  deck: Deck,           // the lesson, at the call's limit
+  earlier_calls: Size,  // how many visits the student had when its first request came
+
+  // Calls that an earlier release saved don't have these.
+  arrival: Arrival? = none,
+  first_request: Text? = none,
 }
 
 pub Call is Json { is_saved = true }
+
+fn Call.may_begin_with(self, request: Str) -> Bool {
+  @first_request is none or @first_request == request
+}
+
+// The student's file doesn't know a call that has gone past its first request.
+pub data MissingProgress {}
 
 // Where a call stands among the student's. `attempt` is a position in their attempts.
 pub data Visit { id: Text, attempt: Size, is_closed: Bool = false, arrival: Arrival = Arrival {} }
@@ -85,8 +95,22 @@ pub fn Student.receive(edit self, call: Call, request: Str) -> Stage {
     every at, attempt in old @attempts { @attempts[at].history == attempt.history }
   }
 
+  // A reply never begins a call, and only a call that a later one has overtaken is told it's
+  // closed.
+  spec is_first = call.first_request is none or call.first_request == request
+  claim if not (old self).has_call(call) and not is_first {
+    self == old self
+      and if (old self).is_earlier(call) and old @visits.size > call.earlier_calls {
+        succeeds and result is :closed
+      } else {
+        fails MissingProgress
+      }
+  } else {
+    never fails MissingProgress
+  }
+
   // A new call becomes the newest, which makes every other an earlier one for good.
-  claim if (old self).is_new(call) {
+  claim if (old self).is_new(call) and is_first {
     succeeds
       and @visits.size == old @visits.size + 1
       and @visits[@visits.size - 1].id == call.id
@@ -106,7 +130,7 @@ pub fn Student.receive(edit self, call: Call, request: Str) -> Stage {
   }
 
   // The Resume screen comes up exactly when it should, and its keys do what it says.
-  claim if (old self).is_new(call) {
+  claim if (old self).is_new(call) and is_first {
     if old @attempts.last() is some(latest)
         and not latest.is_finished()
         and latest.deck.limit <= call.deck.limit {
@@ -149,7 +173,14 @@ pub fn Student.receive(edit self, call: Call, request: Str) -> Stage {
 
   at = @find_visit(call.id) else {
     // A newer call may have begun while its first request was waiting, or before that was repeated.
-    return if @has_later_call(call) { :closed } else { @begin_call(call, request) }
+    is_overtaken = @has_later_call(call)
+    if call.may_begin_with(request) {
+      return if is_overtaken { :closed } else { @begin_call(call, request) }
+    }
+
+    // A file with no more calls than when this one came has lost some, whatever has begun since.
+    if is_overtaken and @visits.size > call.earlier_calls { return :closed }
+    fail MissingProgress {}
   }
 
   visit = @visits[at]
@@ -256,10 +287,10 @@ pub fn fits_its_call(
   for (from, text) in between {
     invariant current.fits(call)
 
-    _ = current.receive(from, text) catch UnrelatedRequest {} { continue }
+    _ = current.receive(from, text) catch _ { continue }
   }
 
-  stage = current.receive(call, request) catch UnrelatedRequest {} { return true }
+  stage = current.receive(call, request) catch _ { return true }
   stage.response().size - "CON ".size <= call.deck.limit
 }
 
@@ -282,18 +313,18 @@ pub fn earlier_call_is_harmless(
   require not student.has_later_call(newer)
   require newer.id != earlier.id, student.visits.all(visit => visit.id != newer.id)
   require between.all(((from, _)) => from.id != earlier.id or from == earlier)
-  require not between.is_empty(), between[0].0 == newer
+  require not between.is_empty(), between[0].0 == newer, newer.may_begin_with(between[0].1)
   claim result
 
   var current = student
   for at, (from, text) in between {
     invariant if at == 0 { current == old student } else { current.is_earlier(earlier) }
 
-    _ = current.receive(from, text) catch UnrelatedRequest {} { continue }
+    _ = current.receive(from, text) catch _ { continue }
   }
 
   before = copy current
-  _ = current.receive(earlier, request) catch UnrelatedRequest {} { return current == before }
+  _ = current.receive(earlier, request) catch _ { return current == before }
   current == before
 }
 
@@ -319,10 +350,10 @@ pub fn newest_call_stays_open(
     invariant not current.has_call(newest)
       or current.visits[current.visits.size - 1].arrival == newest.arrival
 
-    _ = current.receive(from, text) catch UnrelatedRequest {} { continue }
+    _ = current.receive(from, text) catch _ { continue }
   }
 
-  stage = current.receive(newest, request) catch UnrelatedRequest {} { return true }
+  stage = current.receive(newest, request) catch _ { return true }
   stage is not :closed
 }
 
@@ -333,7 +364,7 @@ fn came_before(arrival: Arrival, call: Call) -> Bool { call.arrival is some(own)
 pub fn newest_call_is_a_session(take student: Student, call: Call, request: Str) -> Bool {
   require student.visits.find_where(visit => visit.id == call.id) == student.visits.size - 1
   require student.offer is none
-  claim result
+  claim succeeds and result
 
   var current = student
   var plain = copy current.attempts[current.attempts.size - 1]

@@ -152,6 +152,15 @@ test "a call that an earlier release saved is older than one that has an arrival
   expect student.send(older, [""]) == continued
 }
 
+test "a failed call's reply is refused, and not closed, after an older call has begun" {
+  var student = dropped()
+  older = Call { ..call("b"), arrival: Arrival { uptime: 1 }, first_request: "" }
+  newer = Call { ..older, id: "newer", arrival: Arrival { uptime: 2 } }
+  expect student.send(older, [""]) == resume
+  expect student.receive(newer, "1") fails MissingProgress {}
+  expect student.send(newer, ["", "1"]) == half
+}
+
 test "a saved student is refused if their calls don't match their attempts" {
   var student = new_student()
   _ = student.send(call("a"), [""])
