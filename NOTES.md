@@ -2,7 +2,6 @@
 
 ## Open questions
 - **Should the newest call ever be told that it's closed?** The ticket says that a call which the student's file doesn't know is still told so wherever it was before. That could include the newest call, if it sends a reply after a failed first request and an older call has begun, or if a restored file has only older calls. Rules 9 and 16 outrank that, so there it's told that its progress is missing.
-- **What should a reminder do when it doesn't fit?** A screen may already be full, and an answer can be of any length or have a line break in it. Rules 1, 2 and 8 outrank the reminder, and making room would change what `screens` prints and what the keys do. So the reminder is shortened, or left out, as "Reminders" says below. The early screens of a long exercise are usually nearly full, so a choice on one of them often gets none. Keeping room for it would need a new layout, for new attempts only.
 
 ## Rules that must always hold
 1. Every screen fits the byte limit that its call began with, with its navigation choices included.
@@ -62,6 +61,7 @@
 - A reminder gets the bytes that the screen, as it's shown, leaves of the current call's limit. So it may have less room under "Invalid", and more in a later call with a higher limit.
 - A typed answer that doesn't fit, or has a line break, is shown as far as it can be on one line, and then `..`. If not even its first character can be shown, there's no reminder.
 - A choice's reminder is whole or left out, since part of a number would name another choice.
+- No room is kept for a reminder. The early screens of a long exercise are usually nearly full, so a choice on one of them often gets none.
 
 ### Limits
 - The gateway gives no time or sequence number, so calls are ordered by when they reach the program. If an earlier call's first request is held up on the way until after a later call's, it looks like a new call and closes the later one. So does its repeat, if the first request has saved nothing by then. No answer is lost, and the student can dial again.
@@ -73,3 +73,8 @@
 - After a request that failed, the gateway has to repeat it or hang up. Whatever a request adds to the latest one that was saved is a single reply, so if the student is asked again, `7` and `7` are recorded as `7*7`.
 - A blank first reply leaves the gateway's text empty, so it looks like a repeat and gets no notice. A `1` after it arrives as `*1`, so it's invalid and has to be sent again.
 - A line that looks like a choice or a key is shown as it was written. So with the code `2: print(y)` above the choice `2: line 1`, a student who means the code picks the choice. Python's `...` can also pass for the rest of a cut line.
+- If a student's file is replaced by a copy from earlier in the same call, the replies since then are taken as one, such as `42*2`. A late repeat of the first request of a call that the copy doesn't know begins that call again, even if it had been closed.
+- A lesson file that's cut short when a call begins, as while it's being copied, is taken as the lesson, and the attempt keeps it. Restart in a later call gets the whole one.
+- `712345678` and `+2540712345678` are accepted as numbers, and neither is the student `0712345678`.
+- One More too many, on the last screen of a typed exercise, is recorded as the answer `0`. Back takes it back.
+- A tab inside a string in a lesson's code becomes spaces too, which can change the exercise.
