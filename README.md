@@ -163,9 +163,11 @@ These are proved of one student's calls for one lesson:
 - **Only the newest call moves the lesson.** Once a call has been saved in the student's file, no
   request of one that came earlier changes anything.
 - **The newest call is never closed by an older one,** in whatever order their requests are taken.
-- **Calls are ordered by the uptimes at which they came,** whichever is saved first. A new call is
-  put before the student's latest only if that one's uptime is from while the new one was waiting.
-  That the uptime is read before any waiting, and that each arrival is saved, is only tested.
+  That leaves out calls that an earlier release saved, which have no time of arrival.
+- **Two calls are ordered by the uptimes at which they came,** whichever is placed first. A new call
+  is put before the student's latest only if that one's uptime is from while the new one waited.
+  It's only tested that the uptime is read before any waiting, that each arrival is saved, and that
+  longer runs of calls stay in order.
 - **A reply never begins a call.** If the student's file doesn't know the call, a request with any
   text but that of its first changes nothing, and is refused or told that the call is closed. That
   the first text is saved with the call is only tested, and calls of earlier releases don't have it.
