@@ -57,12 +57,13 @@ These are in a student's words.
 - The gateway gives no time or sequence number, so calls are ordered by when they reach the program. If an earlier call's first request is held up on the way until after a later call's, it looks like a new call and closes the later one. So does its repeat, if the first request has saved nothing by then. No answer is lost, and the student can dial again.
 - Arrivals are timed by the machine's uptime, so one machine has to take all of a student's requests. After a restart, a new call is taken for an older one if the uptime passes that of the student's previous call in the moment before the new one is saved. They can dial again.
 - The limit counts the screen's UTF-8 bytes, without the `CON ` or `END ` that the gateway strips. A network that counts GSM characters charges two for each of `[]{}|\^~`, and sends far less of a screen with a character outside its alphabet, so such lessons need a lower limit.
-- The gateway mustn't use an id again. A reused id is taken for the old call, even under another lesson, or is refused if it names another student. On a disk that ignores case, ids mustn't differ only in case either.
+- The gateway mustn't use an id again. A reused id is taken for the old call, even under another lesson, or is refused if it names another student. With no number, the new caller may then be reminded of the old one's answer. On a disk that ignores case, ids mustn't differ only in case either.
 - A call with no number has only its session's file. If that's lost, or if a student's call loses both of its files, the next reply looks like a first request, and starts the call again.
-- Whatever a request adds to the latest one that was saved is a single reply. So if the gateway goes on after a failed save, and asks the student again, `7` and `7` are recorded as `7*7`.
+- Whatever a request adds to the latest one that was saved is a single reply. So if the gateway goes on after a failed save, and asks the student again, `7` and `7` are recorded as `7*7`. If only the printing failed, the second `7` is read against a screen that they never saw.
 - A blank first reply leaves the gateway's text empty, so it looks like a repeat and gets no notice. A `1` after it arrives as `*1`, so it's invalid and has to be sent again.
 - A line that looks like a choice or a key is shown as it was written. So with the code `2: print(y)` above the choice `2: line 1`, a student who means the code picks the choice. Python's `...` can also pass for the rest of a cut line.
 - If a student's file is replaced by a copy from earlier in the same call, the replies since then are taken as one, such as `42*2`. A late repeat of the first request of a call that the copy doesn't know begins that call again, even if it had been closed.
+- One call with a lower limit ends an unfinished attempt without asking. It can't be carried on afterward, even at its own limit, though its answers are kept.
 - A lesson file that's cut short when a call begins, as while it's being copied, is taken as the lesson, and the attempt keeps it. Restart in a later call gets the whole one.
 - `712345678` and `+2540712345678` are accepted as numbers, and neither is the student `0712345678`.
 - One More too many, on the last screen of a typed exercise, is recorded as the answer `0`. Back takes it back.
