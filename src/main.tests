@@ -47,6 +47,20 @@ test "screens prints each screen with its size" with scenarios {
   })
 }
 
+test "screens cuts a long line of code, and each piece keeps its indentation" with scenarios {
+  with_tool(() => {
+    code = "```\nfor i in xs:\n    total = total + price * i\n```"
+    write_file("code.md", "# Loops\n## total\n{code}\n- sum\n- product\n")
+    expected = "--- 1/1, 22 bytes\nWelcome\nLoops\n1: Start\n"
+      + "--- total 1/4, 32 bytes\nQ1/1\nfor i in xs:\n0:More 00:Back\n"
+      + "--- total 2/4, 39 bytes\nQ1/1\n    total = total +\n0:More 00:Back\n"
+      + "--- total 3/4, 43 bytes\nQ1/1\n    .. price * i\n1: sum\n0:More 00:Back\n"
+      + "--- total 4/4, 23 bytes\nQ1/1\n2: product\n00:Back\n"
+      + "--- 1/1, 22 bytes\nDone\n1: Finish\n00:Back\n"
+    expect run_command("screens code.md --limit 48") == responds(expected)
+  })
+}
+
 test "a lesson that can't be shown is refused, with the reason" with scenarios {
   with_tool(() => {
     write_file("open.md", "# T\n## a\n```\n")
@@ -116,6 +130,30 @@ test "a session goes on from one run to the next, and repeats don't move it" wit
     expect send("1*3*2*a*b") == responds("CON Done\n1: Finish\n00:Back")
     expect send("1*3*2*a*b*1") == responds("END Answers saved. Asante!")
     expect send("1*3*2*a*b*1") == responds("END Answers saved. Asante!")
+  })
+}
+
+test "dialed digits, another screen's choice and a late repeat aren't recorded" with scenarios {
+  with_tool(() => {
+    write_file("pick.md", "# T\n## pick\nWhich is a loop?\n- for\n- while\n- until\n")
+    exchanges = [
+      ("7", "CON Welcome\nT\n1: Start"),
+      ("7*1", "CON Q1/1\nWhich is a loop?\n1: for\n0:More 00:Back"),
+      ("7*1*2", "CON Invalid\nWhich is a loop?\n1: for\n0:More 00:Back"),
+      ("7*1*2*1", "CON Done\n1: Finish\n00:Back"),
+      ("7*1", "CON Done\n1: Finish\n00:Back"),
+      ("7*1*2*1*1", "END Answers saved. Asante!"),
+    ]
+
+    for (text, response) in exchanges {
+      expect run_command("reply pick.md --session a --text '{text}' --limit 46")
+        == responds(response)
+    }
+
+    expected = `{"lesson":"T","finished":true,`
+      + `"answers":[{"exercise":"pick","choice":1,"text":"for"}],`
+      + `"history":[{"event":"answered","exercise":"pick","choice":1,"text":"for"}]}`
+    expect run_command("record --session a --json") == responds(expected + "\n")
   })
 }
 
@@ -406,6 +444,24 @@ test "Restart takes the lesson and the limit as they were when the call began" w
       == "CON Welcome\nQuiz\nThis is the second edition.\n1: Start"
     expect recorded_answers("a") == ["3"]
     expect recorded_answers("b") == []
+  })
+}
+
+// A build that didn't time calls saved these, after Ann's call "a" had sent 1 and 2. A later one
+// saved her file again, and gave that call an arrival of zero.
+const untimed_call = embed "golden/untimed-call.json"
+const untimed_student = embed "golden/untimed-student.json"
+const resaved_student = embed "golden/untimed-student-resaved.json"
+
+test "a call that an early build saved goes on, until a new call takes over" with scenarios {
+  with_tool(() => {
+    write_file("sessions/a.json", untimed_call)
+    write_file(student_file("+254712345678"), each(untimed_student, resaved_student))
+    expect dial("a", ["1*2", "1*2*x"]) == "CON Done\n1: Finish\n00:Back"
+    expect dial("b", [""]) == resume
+    expect dial("a", ["1*2*x*1"]) == continued
+    expect dial("b", ["1", "1*1"]) == "END Answers saved. Asante!"
+    expect recorded_answers("a") == ["3", "x"]
   })
 }
 
