@@ -2,10 +2,11 @@
 // list of replies, and finds its screen by sending them all in one call that never drops.
 import json
 import ./arrival { Arrival }
+import ./gateway { UnrelatedRequest }
 import ./layout { Deck }
 import ./lesson
 import ./phone { Phone }
-import ./session { Session, UnrelatedRequest }
+import ./session { Session }
 import ./student { Call, Student }
 
 table Edition | source: Str                                   | limit: Int {

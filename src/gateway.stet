@@ -6,6 +6,9 @@ pub type Request =
   | repeat       // the latest request again, or an earlier one that has come late
   | unrelated
 
+// The text neither continues the latest request, nor leads up to it.
+pub data UnrelatedRequest {}
+
 // Returns the reply that the gateway added to `earlier` to make `later`.
 fn added_reply(earlier: Str, later: Str) -> Str? {
   if earlier.is_empty() { later } else { later.strip_prefix(earlier + "*") }

@@ -8,10 +8,11 @@ import system
 import unix
 import ./arrival { Arrival }
 import ./class
+import ./gateway { UnrelatedRequest }
 import ./layout { Deck, Limit }
 import ./lesson { Lesson }
 import ./phone { Phone }
-import ./session { Session, UnrelatedRequest }
+import ./session { Session }
 import ./student { Call, MissingProgress, Stage, Student }
 
 // Shows programming exercises as phone menu screens, and records the answers.

@@ -1,10 +1,11 @@
 // Compares sessions on generated lessons with a model. The model knows only the text of the
 // screens, as a student does, and works out from that text what each reply should do.
 import json
+import ./gateway { UnrelatedRequest }
 import ./layout
 import ./lesson
 import ./record { Answer, Event, WentBack }
-import ./session { Session, UnrelatedRequest }
+import ./session { Session }
 
 type Model {
   screens: List<Text>,

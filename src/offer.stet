@@ -1,8 +1,7 @@
 // The Resume screen, which offers a student their unfinished attempt at the start of a call.
-import ./gateway
+import ./gateway { UnrelatedRequest }
 import ./layout { Limit }
 import ./screen { Choice, Screen }
-import ./session { UnrelatedRequest }
 
 pub data Offer { latest_request: Text, was_reply_invalid: Bool = false }
 pub type Decision = carry_on | restart

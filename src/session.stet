@@ -1,6 +1,6 @@
 // One student's way through a lesson.
 import json { Json }
-import ./gateway { leads_to }
+import ./gateway { UnrelatedRequest, leads_to }
 import ./layout { Deck, Limit, Section, are_named_apart }
 import ./record { Answer, Event, Record, WentBack, standing, standing_after }
 import ./reminder
@@ -36,8 +36,6 @@ spec fn exercise_names(sections: [Section]) -> [Text] {
 }
 
 pub Session is Json { is_saved = true }
-
-pub data UnrelatedRequest {}
 
 // The first request may have text in it, if the student dialed a longer code. That answers no
 // screen, so it isn't read.

@@ -1,11 +1,11 @@
 // One student's attempts at one lesson, and the calls in which they made them.
 import json { Json }
 import ./arrival { Arrival }
-import ./gateway
+import ./gateway { UnrelatedRequest }
 import ./layout { Deck, Limit }
 import ./offer { Offer }
 import ./phone { Phone }
-import ./session { Session, UnrelatedRequest, carries_on }
+import ./session { Session, carries_on }
 
 // What a call began with, which never changes.
 pub data Call {

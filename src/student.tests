@@ -1,6 +1,5 @@
 import ./layout { Limit }
 import ./lesson
-import ./session { UnrelatedRequest }
 
 const sums = "# Sums\n## stars\nWrite 6 times 7.\n## half\nWhat is 8 // 2?\n- 2\n- 4"
 
