@@ -83,10 +83,6 @@ pub fn Screen.interpret(self, reply: Str) -> Meaning {
   claim (result is :more) == (@navigation.has_more and reply.trim() == "0")
   claim (result is :back) == (@navigation.has_back and reply.trim() == "00")
   claim if result is :chosen(choice) {
-    @rows.has(:choice(choice)) and reply.trim() == "{choice.number}"
-  }
-
-  claim if result is :chosen(choice) {
     @rows.first_where(row => row is :choice(other) and reply.trim() == "{other.number}")
       == :choice(choice)
   }

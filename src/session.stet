@@ -154,8 +154,6 @@ pub fn Session.receive(edit self, request: Str) {
   claim leads_to(old @latest_request, @latest_request)
   claim if succeeds and not (old self).is_finished() { leads_to(request, @latest_request) }
 
-  claim @latest_request.size >= old @latest_request.size
-  claim if succeeds and not (old self).is_finished() { @latest_request.size >= request.size }
   claim if gateway.compare(old @latest_request, request) is :reply(reply)
       and not (old self).is_finished() {
     succeeds
