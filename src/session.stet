@@ -1,4 +1,6 @@
 // One student's way through a lesson.
+part session_proofs
+
 import json { Json }
 import ./gateway { UnrelatedRequest, leads_to }
 import ./layout { Deck, Limit, Section, are_named_apart }
@@ -276,28 +278,4 @@ proof fn takes_back_last(history: [Event], sections: [Section], at: Int, exercis
   spec kept = all_but_last(answers)
   prove every answer in kept { answer.exercise != exercise }
   standing_after(history, :went_back(WentBack { exercise }))
-}
-
-// Once a request has been taken in, it's accepted when it comes again, whatever came between. It
-// changes nothing, so it gets the current screen.
-pub fn repeat_is_harmless(
-  take session: Session,
-  request: Str,
-  between: [Text],
-  limit: Limit,
-) -> Bool {
-  claim result
-
-  var current = session
-  current.receive(request) catch UnrelatedRequest {} { return true }
-  for other in between {
-    invariant leads_to(request, current.latest_request)
-      or (current.is_finished() and leads_to(current.latest_request, request))
-
-    current.receive(other) catch UnrelatedRequest {} {}
-  }
-
-  before = copy current
-  current.receive(request) catch UnrelatedRequest {} { return false }
-  current == before and current.response(limit) == before.response(limit)
 }
