@@ -123,6 +123,10 @@ fn student_path(folder: Path, title: Str, phone: Phone) -> Path {
   "{lesson_folder(folder, title)}/{phone.text()}.json"
 }
 
+fn arrival_path(folder: Path, phone: Phone) -> Path {
+  "{students_folder(folder)}/{phone.text()}.arrival"
+}
+
 // A call with no number is all in its session's file. A student's has only how it began there, and
 // the rest in the student's file, so that one write both begins a call and closes the others.
 type SessionFile = anonymous(Session) | named(Call)
@@ -161,6 +165,13 @@ fn decode_student(contents: [u8]?, title: Str, phone: Phone) -> Student {
   found
 }
 
+fn decode_arrival(contents: [u8]?, phone: Phone) -> Arrival {
+  saved = contents else return Arrival {}
+  json.decode_saved<Arrival>(saved) catch e {
+    fail Refusal { message: "the file {phone}.arrival is damaged, so remove it: {e}" }
+  }
+}
+
 fn read_if_present(path: Path) -> List<u8>? {
   io.read(path) catch io.Error { reason: :missing, .. } { none }
 }
@@ -175,7 +186,7 @@ fn uptime() -> Int { unix.Process.read_clock(:since_boot) }
 fn save_request(lesson_path: Path, request: Request) -> Stage {
   claim if succeeds { io.update returned _ }
   claim if succeeds and request.phone is not none {
-    last update_student returned shown and shown == result
+    last save_student returned shown and shown == result
   }
 
   claim if succeeds and request.phone is none {
@@ -190,16 +201,15 @@ fn save_request(lesson_path: Path, request: Request) -> Stage {
   if request.phone is some(phone) {
     save_student_request(folder, lesson_path, request, phone, came)
   } else {
-    saved = update_session(folder, lesson_path, request)
+    saved = save_session(folder, lesson_path, request)
     :in_lesson(saved, saved.deck.limit)
   }
 }
 
 // Applies the request to the saved session, or starts one, and returns what it saved. Requests for
 // one session take turns, so a repeat that overlaps its original is still seen as a repeat.
-fn update_session(folder: Path, lesson_path: Path, request: Request) -> Session {
-  var updated: Session? = none
-  io.update(session_path(folder, request.session.text()), contents => {
+fn save_session(folder: Path, lesson_path: Path, request: Request) -> Session {
+  save_file(session_path(folder, request.session.text()), contents => {
     var current = if contents is some(saved) {
       :anonymous(found) = decode_session(saved) else fail WrongCaller {}
       found
@@ -208,12 +218,8 @@ fn update_session(folder: Path, lesson_path: Path, request: Request) -> Session 
     }
 
     current.receive(request.text.text())
-    encoded = json.encode(current).into_bytes()
-    updated = current
-    encoded
+    (json.encode(current), current)
   })
-
-  updated else panic("io.update calls its closure before it succeeds")
 }
 
 // A first request saves its call, and only then waits for its turn at the student's file. So the
@@ -236,58 +242,53 @@ fn save_student_request(
     Call { phone, id, deck, earlier_calls, arrival: placed, first_request: request.text.text() }
   }
 
-  update_student(folder, save_call(folder, call), request.text.text())
+  save_student(folder, save_call(folder, call), request.text.text())
 }
 
 // Returns a new call's place among the student's. Their latest arrival has a file of its own, since
 // a call that failed part of the way isn't in theirs.
 fn save_arrival(folder: Path, caller: Student, came: Int) -> Arrival {
   io.make_private_folders(students_folder(folder))
-  var placed: Arrival? = none
-  io.update("{students_folder(folder)}/{caller.phone.text()}.arrival", contents => {
-    var latest = if contents is some(saved) {
-      json.decode_saved<Arrival>(saved) catch e {
-        fail Refusal { message: "the file {caller.phone}.arrival is damaged, so remove it: {e}" }
-      }
-    } else {
-      Arrival {}
-    }
+  save_file(arrival_path(folder, caller.phone), contents => {
+    var latest = decode_arrival(contents, caller.phone)
 
     // The file may have been lost, or replaced by an older copy.
     for visit in caller.visits { latest = max(latest, visit.arrival) }
-    own = arrival.place(latest, came, uptime())
-    placed = own
-    json.encode(max(latest, own)).into_bytes()
+    placed = arrival.place(latest, came, uptime())
+    (json.encode(max(latest, placed)), placed)
   })
-
-  placed else panic("io.update calls its closure before it succeeds")
 }
 
 // Returns how the call began, which is as `proposed` unless another request has saved it first.
 fn save_call(folder: Path, proposed: Call) -> Call {
-  var updated: Call? = none
-  io.update(session_path(folder, proposed.id), contents => {
+  save_file(session_path(folder, proposed.id), contents => {
     call = if contents is some(saved) { decode_call(saved, proposed.phone) } else { proposed }
-    encoded = json.encode(call).into_bytes()
-    updated = call
-    encoded
+    (json.encode(call), call)
   })
-
-  updated else panic("io.update calls its closure before it succeeds")
 }
 
-fn update_student(folder: Path, call: Call, text: Str) -> Stage {
+fn save_student(folder: Path, call: Call, text: Str) -> Stage {
   claim if succeeds { io.update returned _ }
 
   io.make_private_folders(lesson_folder(folder, call.deck.title))
-  var stage: Stage? = none
-  io.update(student_path(folder, call.deck.title, call.phone), contents => {
+  save_file(student_path(folder, call.deck.title, call.phone), contents => {
     var current = decode_student(contents, call.deck.title, call.phone)
     stage = current.receive(call, text)
-    json.encode(current).into_bytes()
+    (json.encode(current), stage)
+  })
+}
+
+// Replaces a file while other requests wait their turn. `change` gets its contents, or none if it's
+// missing, and returns the new ones along with a value, which this returns once they're saved.
+fn save_file<T: Owned, E>(path: Path, change: readonly fn([u8]?) -> (Text, T) fails E) -> T {
+  var outcome: T? = none
+  io.update(path, contents => {
+    (encoded, value) = change(contents)
+    outcome = value
+    encoded.into_bytes()
   })
 
-  stage else panic("io.update calls its closure before it succeeds")
+  outcome else panic("io.update calls its closure before it succeeds")
 }
 
 // The gateway gets no final newline, since that would add a byte to the screen.
