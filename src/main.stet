@@ -1,13 +1,12 @@
 // The command line, and all of the program's reading and writing.
 import cli
-import codec
 import io
 import json
-import sha256
 import system
 import unix
 import ./arrival { Arrival }
 import ./class
+import ./data_folder { DataFolder }
 import ./gateway { UnrelatedRequest }
 import ./layout { Deck, Limit }
 import ./lesson { Lesson }
@@ -104,27 +103,8 @@ fn print_screens(deck: Deck) {
   )
 }
 
-fn sessions_folder(data: cli.File?) -> Path {
-  if data is some(folder) { folder.path() } else { "sessions" }
-}
-
-// The id comes from the network, and encoding it makes any id one plain file name.
-fn session_path(folder: Path, id: Str) -> Path { "{folder}/{id.percent_encode()}.json" }
-
-fn students_folder(folder: Path) -> Path { "{folder}/students" }
-
-// A title can be of any length, so its hash names the lesson's folder.
-fn lesson_folder(folder: Path, title: Str) -> Path {
-  "{students_folder(folder)}/{codec.hex(sha256.sha256(title))}"
-}
-
-// Each student has a file of their own, so that a reply reads nobody else's.
-fn student_path(folder: Path, title: Str, phone: Phone) -> Path {
-  "{lesson_folder(folder, title)}/{phone.text()}.json"
-}
-
-fn arrival_path(folder: Path, phone: Phone) -> Path {
-  "{students_folder(folder)}/{phone.text()}.arrival"
+fn chosen_folder(data: cli.File?) -> DataFolder {
+  DataFolder { path: if data is some(folder) { folder.path() } else { "sessions" } }
 }
 
 // A call with no number is all in its session's file. A student's has only how it began there, and
@@ -176,8 +156,8 @@ fn read_if_present(path: Path) -> List<u8>? {
   io.read(path) catch io.Error { reason: :missing, .. } { none }
 }
 
-fn load_student(folder: Path, title: Str, phone: Phone) -> Student {
-  decode_student(read_if_present(student_path(folder, title, phone)), title, phone)
+fn load_student(folder: DataFolder, title: Str, phone: Phone) -> Student {
+  decode_student(read_if_present(folder.student_file(title, phone)), title, phone)
 }
 
 fn uptime() -> Int { unix.Process.read_clock(:since_boot) }
@@ -196,8 +176,8 @@ fn save_request(lesson_path: Path, request: Request) -> Stage {
   claim before load_deck(_, limit) { limit == request.limit }
 
   came = uptime()  // Any use of a file may wait, so this comes first.
-  folder = sessions_folder(request.data)
-  io.make_private_folders(folder)
+  folder = chosen_folder(request.data)
+  io.make_private_folders(folder.path)
   if request.phone is some(phone) {
     save_student_request(folder, lesson_path, request, phone, came)
   } else {
@@ -208,8 +188,8 @@ fn save_request(lesson_path: Path, request: Request) -> Stage {
 
 // Applies the request to the saved session, or starts one, and returns what it saved. Requests for
 // one session take turns, so a repeat that overlaps its original is still seen as a repeat.
-fn save_session(folder: Path, lesson_path: Path, request: Request) -> Session {
-  save_file(session_path(folder, request.session.text()), contents => {
+fn save_session(folder: DataFolder, lesson_path: Path, request: Request) -> Session {
+  save_file(folder.session_file(request.session.text()), contents => {
     var current = if contents is some(saved) {
       :anonymous(found) = decode_session(saved) else fail WrongCaller {}
       found
@@ -225,14 +205,14 @@ fn save_session(folder: Path, lesson_path: Path, request: Request) -> Session {
 // A first request saves its call, and only then waits for its turn at the student's file. So the
 // call keeps its place among the others, even if that fails or a repeat gets there first.
 fn save_student_request(
-  folder: Path,
+  folder: DataFolder,
   lesson_path: Path,
   request: Request,
   phone: Phone,
   came: Int,
 ) -> Stage {
   id = request.session.text()
-  call = if read_if_present(session_path(folder, id)) is some(saved) {
+  call = if read_if_present(folder.session_file(id)) is some(saved) {
     decode_call(saved, phone)
   } else {
     deck = load_deck(lesson_path, request.limit)
@@ -247,9 +227,9 @@ fn save_student_request(
 
 // Returns a new call's place among the student's. Their latest arrival has a file of its own, since
 // a call that failed part of the way isn't in theirs.
-fn save_arrival(folder: Path, caller: Student, came: Int) -> Arrival {
-  io.make_private_folders(students_folder(folder))
-  save_file(arrival_path(folder, caller.phone), contents => {
+fn save_arrival(folder: DataFolder, caller: Student, came: Int) -> Arrival {
+  io.make_private_folders(folder.students_folder())
+  save_file(folder.arrival_file(caller.phone), contents => {
     var latest = decode_arrival(contents, caller.phone)
 
     // The file may have been lost, or replaced by an older copy.
@@ -260,18 +240,18 @@ fn save_arrival(folder: Path, caller: Student, came: Int) -> Arrival {
 }
 
 // Returns how the call began, which is as `proposed` unless another request has saved it first.
-fn save_call(folder: Path, proposed: Call) -> Call {
-  save_file(session_path(folder, proposed.id), contents => {
+fn save_call(folder: DataFolder, proposed: Call) -> Call {
+  save_file(folder.session_file(proposed.id), contents => {
     call = if contents is some(saved) { decode_call(saved, proposed.phone) } else { proposed }
     (json.encode(call), call)
   })
 }
 
-fn save_student(folder: Path, call: Call, text: Str) -> Stage {
+fn save_student(folder: DataFolder, call: Call, text: Str) -> Stage {
   claim if succeeds { io.update returned _ }
 
-  io.make_private_folders(lesson_folder(folder, call.deck.title))
-  save_file(student_path(folder, call.deck.title, call.phone), contents => {
+  io.make_private_folders(folder.lesson_folder(call.deck.title))
+  save_file(folder.student_file(call.deck.title, call.phone), contents => {
     var current = decode_student(contents, call.deck.title, call.phone)
     stage = current.receive(call, text)
     (json.encode(current), stage)
@@ -303,53 +283,33 @@ fn print_response(current: Stage) {
   io.write_stdout(current.response() + ending)
 }
 
-fn load_attempt(folder: Path, id: Str) -> Session {
-  match decode_session(io.read(session_path(folder, id))) {
+fn load_attempt(folder: DataFolder, id: Str) -> Session {
+  match decode_session(io.read(folder.session_file(id))) {
     :anonymous(session) => session
     :named(call) => {
       // As for a session that has no file, there's no record until the first request is saved.
       attempt = load_student(folder, call.deck.title, call.phone).attempt_of(call)
-      attempt else fail io.error(session_path(folder, id), :missing)
+      attempt else fail io.error(folder.session_file(id), :missing)
     }
   }
 }
 
 fn print_record(lookup: Lookup) {
-  record = load_attempt(sessions_folder(lookup.data), lookup.session.text()).record()
+  record = load_attempt(chosen_folder(lookup.data), lookup.session.text()).record()
   io.write_stdout(if lookup.json { json.encode(record) + "\n" } else { record.report() })
-}
-
-fn is_broken_link(path: Path) -> Bool { io.exists(path) and io.stat(path) is none }
-
-// Returns the students who have a file for the lesson, in the order of their printed numbers.
-fn list_students(folder: Path, title: Str) -> List<Phone> {
-  names = io.list_names(lesson_folder(folder, title)) catch io.Error { reason: :missing, .. } {
-    // These folders are made by the first call that needs them, but a broken link is lost data.
-    for path in [folder, students_folder(folder), lesson_folder(folder, title)] {
-      if is_broken_link(path) { fail io.error(path, :missing) }
-    }
-
-    []
-  }
-
-  // A save that was cut short may have left a file with another kind of name.
-  phones = names.filter_map(name => {
-    phone = try Phone.read(try name.strip_suffix(".json"))
-    if name == "{phone}.json" { phone } else { none }
-  })
-
-  phones.sorted_by(phone => phone.text())
 }
 
 // Returns the exit code, which is 1 if a student had to be left out.
 fn print_class(lesson_path: Path, listing: Listing) -> u8 {
-  folder = sessions_folder(listing.data)
+  folder = chosen_folder(listing.data)
   title = load_lesson(lesson_path).title
-  if listing.data is not none and not io.exists(folder) { fail io.error(folder, :missing) }
+  if listing.data is not none and not io.exists(folder.path) {
+    fail io.error(folder.path, :missing)
+  }
 
   var entries = List<class.Entry>(), exit_code: u8 = 0
-  for phone in list_students(folder, title) {
-    found = decode_student(io.read(student_path(folder, title, phone)), title, phone) catch e {
+  for phone in folder.list_students(title) {
+    found = decode_student(io.read(folder.student_file(title, phone)), title, phone) catch e {
       exit_code = match e {
         Refusal(refusal) => refusal.report()
         io.Error(cause) => io.report(1, "pager: {cause}")

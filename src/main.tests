@@ -1,5 +1,7 @@
 // These tests run the real main on a simulated machine.
+import codec
 import file_details
+import sha256
 import tasks
 import server/scenarios {
   CommandResult, HostProcess, remove_file, becomes_true, move_clock, check_all_or_nothing,
