@@ -2,14 +2,13 @@
 import cli
 import io
 import json
-import system
 import unix
 import ./arrival { Arrival }
 import ./class
 import ./data_folder { DataFolder }
 import ./gateway { UnrelatedRequest }
 import ./layout { Deck, Limit }
-import ./lesson { Lesson }
+import ./loading { Refusal, WrongCaller }
 import ./phone { Phone }
 import ./session { Session }
 import ./student { Call, MissingProgress, Stage, Student }
@@ -71,26 +70,6 @@ claim never uses Stdout except [
 
 claim never uses files except [files.read, save_request]
 
-// Input that the program has read, and can't accept.
-type Refusal { message: Text }
-
-fn Refusal.report(self) -> u8 { io.report(1, "pager: {system.unquoted_line(@message)}") }
-
-fn load_lesson(path: Path) -> Lesson {
-  lesson.parse(io.read_text(path)) catch lesson.Mistake(mistake) {
-    fail Refusal { message: "line {mistake.line_number} of the lesson: {mistake.problem.message}" }
-  }
-}
-
-fn load_deck(path: Path, limit: Limit) -> Deck {
-  claim if succeeds { result.limit == limit }
-
-  parsed = load_lesson(path)
-  layout.lay_out(parsed, limit) catch no_room {
-    fail Refusal { message: "a screen of {limit} bytes has no room for \"{no_room.text}\"" }
-  }
-}
-
 fn print_screens(deck: Deck) {
   io.with_stdout(
     add => for section in deck.sections {
@@ -107,59 +86,6 @@ fn chosen_folder(data: cli.File?) -> DataFolder {
   DataFolder { path: if data is some(folder) { folder.path() } else { "sessions" } }
 }
 
-// A call with no number is all in its session's file. A student's has only how it began there, and
-// the rest in the student's file, so that one write both begins a call and closes the others.
-type SessionFile = anonymous(Session) | named(Call)
-
-fn decode_session(saved: [u8]) -> SessionFile {
-  session = json.decode_saved<Session>(saved) catch e {
-    return :named(json.decode_saved<Call>(saved) catch _ {
-      fail Refusal { message: "the session's file is damaged: {e}" }
-    })
-  }
-
-  :anonymous(session)
-}
-
-// A request that doesn't name the same student as its call's first did.
-data WrongCaller {}
-
-fn decode_call(saved: [u8], phone: Phone) -> Call {
-  claim if succeeds { result.phone == phone }
-
-  :named(call) = decode_session(saved) else fail WrongCaller {}
-  if call.phone != phone { fail WrongCaller {} }
-  call
-}
-
-fn decode_student(contents: [u8]?, title: Str, phone: Phone) -> Student {
-  claim if succeeds { result.phone == phone and result.lesson == title }
-
-  saved = contents else return Student(phone, title)
-  damaged = "the file of {phone} for this lesson is damaged"
-  found = json.decode_saved<Student>(saved) catch e { fail Refusal { message: "{damaged}: {e}" } }
-  if found.phone != phone or found.lesson != title {
-    fail Refusal { message: "{damaged}: it's another student's, or another lesson's" }
-  }
-
-  found
-}
-
-fn decode_arrival(contents: [u8]?, phone: Phone) -> Arrival {
-  saved = contents else return Arrival {}
-  json.decode_saved<Arrival>(saved) catch e {
-    fail Refusal { message: "the file {phone}.arrival is damaged, so remove it: {e}" }
-  }
-}
-
-fn read_if_present(path: Path) -> List<u8>? {
-  io.read(path) catch io.Error { reason: :missing, .. } { none }
-}
-
-fn load_student(folder: DataFolder, title: Str, phone: Phone) -> Student {
-  decode_student(read_if_present(folder.student_file(title, phone)), title, phone)
-}
-
 fn uptime() -> Int { unix.Process.read_clock(:since_boot) }
 
 // Applies the request to what's saved, and returns what its call then shows.
@@ -173,7 +99,7 @@ fn save_request(lesson_path: Path, request: Request) -> Stage {
     result is :in_lesson(saved, _) and result.response().size - "CON ".size <= saved.deck.limit
   }
 
-  claim before load_deck(_, limit) { limit == request.limit }
+  claim before loading.load_deck(_, limit) { limit == request.limit }
 
   came = uptime()  // Any use of a file may wait, so this comes first.
   folder = chosen_folder(request.data)
@@ -191,10 +117,9 @@ fn save_request(lesson_path: Path, request: Request) -> Stage {
 fn save_session(folder: DataFolder, lesson_path: Path, request: Request) -> Session {
   save_file(folder.session_file(request.session.text()), contents => {
     var current = if contents is some(saved) {
-      :anonymous(found) = decode_session(saved) else fail WrongCaller {}
-      found
+      loading.decode_session(saved)
     } else {
-      Session(load_deck(lesson_path, request.limit), request.text.text())
+      Session(loading.load_deck(lesson_path, request.limit), request.text.text())
     }
 
     current.receive(request.text.text())
@@ -212,11 +137,9 @@ fn save_student_request(
   came: Int,
 ) -> Stage {
   id = request.session.text()
-  call = if read_if_present(folder.session_file(id)) is some(saved) {
-    decode_call(saved, phone)
-  } else {
-    deck = load_deck(lesson_path, request.limit)
-    caller = load_student(folder, deck.title, phone)
+  call = loading.load_call(folder, id, phone) else {
+    deck = loading.load_deck(lesson_path, request.limit)
+    caller = loading.load_student(folder, deck.title, phone)
     placed = save_arrival(folder, caller, came)
     earlier_calls = caller.visits.count(visit => visit.arrival <= placed)
     Call { phone, id, deck, earlier_calls, arrival: placed, first_request: request.text.text() }
@@ -230,7 +153,7 @@ fn save_student_request(
 fn save_arrival(folder: DataFolder, caller: Student, came: Int) -> Arrival {
   io.make_private_folders(folder.students_folder())
   save_file(folder.arrival_file(caller.phone), contents => {
-    var latest = decode_arrival(contents, caller.phone)
+    var latest = loading.decode_arrival(contents, caller.phone)
 
     // The file may have been lost, or replaced by an older copy.
     for visit in caller.visits { latest = max(latest, visit.arrival) }
@@ -242,7 +165,12 @@ fn save_arrival(folder: DataFolder, caller: Student, came: Int) -> Arrival {
 // Returns how the call began, which is as `proposed` unless another request has saved it first.
 fn save_call(folder: DataFolder, proposed: Call) -> Call {
   save_file(folder.session_file(proposed.id), contents => {
-    call = if contents is some(saved) { decode_call(saved, proposed.phone) } else { proposed }
+    call = if contents is some(saved) {
+      loading.decode_call(saved, proposed.phone)
+    } else {
+      proposed
+    }
+
     (json.encode(call), call)
   })
 }
@@ -252,7 +180,7 @@ fn save_student(folder: DataFolder, call: Call, text: Str) -> Stage {
 
   io.make_private_folders(folder.lesson_folder(call.deck.title))
   save_file(folder.student_file(call.deck.title, call.phone), contents => {
-    var current = decode_student(contents, call.deck.title, call.phone)
+    var current = loading.decode_student(contents, call.deck.title, call.phone)
     stage = current.receive(call, text)
     (json.encode(current), stage)
   })
@@ -283,33 +211,26 @@ fn print_response(current: Stage) {
   io.write_stdout(current.response() + ending)
 }
 
-fn load_attempt(folder: DataFolder, id: Str) -> Session {
-  match decode_session(io.read(folder.session_file(id))) {
-    :anonymous(session) => session
-    :named(call) => {
-      // As for a session that has no file, there's no record until the first request is saved.
-      attempt = load_student(folder, call.deck.title, call.phone).attempt_of(call)
-      attempt else fail io.error(folder.session_file(id), :missing)
-    }
-  }
-}
-
 fn print_record(lookup: Lookup) {
-  record = load_attempt(chosen_folder(lookup.data), lookup.session.text()).record()
+  record = loading.load_attempt(chosen_folder(lookup.data), lookup.session.text()).record()
   io.write_stdout(if lookup.json { json.encode(record) + "\n" } else { record.report() })
 }
 
 // Returns the exit code, which is 1 if a student had to be left out.
 fn print_class(lesson_path: Path, listing: Listing) -> u8 {
   folder = chosen_folder(listing.data)
-  title = load_lesson(lesson_path).title
+  title = loading.load_lesson(lesson_path).title
   if listing.data is not none and not io.exists(folder.path) {
     fail io.error(folder.path, :missing)
   }
 
   var entries = List<class.Entry>(), exit_code: u8 = 0
   for phone in folder.list_students(title) {
-    found = decode_student(io.read(folder.student_file(title, phone)), title, phone) catch e {
+    found = loading.decode_student(
+      io.read(folder.student_file(title, phone)),
+      title,
+      phone,
+    ) catch e {
       exit_code = match e {
         Refusal(refusal) => refusal.report()
         io.Error(cause) => io.report(1, "pager: {cause}")
@@ -334,7 +255,7 @@ fn print_class(lesson_path: Path, listing: Listing) -> u8 {
 
 fn run(command: Command) -> u8 {
   match command {
-    :screens(file, preview) => print_screens(load_deck(file.path(), preview.limit))
+    :screens(file, preview) => print_screens(loading.load_deck(file.path(), preview.limit))
     :reply(file, request) => print_response(save_request(file.path(), request))
     :record(lookup) => print_record(lookup)
     :class(file, listing) => return print_class(file.path(), listing)

@@ -2,6 +2,7 @@
 import codec
 import file_details
 import sha256
+import system
 import tasks
 import server/scenarios {
   CommandResult, HostProcess, remove_file, becomes_true, move_clock, check_all_or_nothing,
