@@ -1,22 +1,20 @@
-// The command line, and all of the program's reading and writing.
+// The command line: its options, what each command prints, and the exit codes.
 import cli
 import io
 import json
-import unix
-import ./arrival { Arrival }
 import ./class
 import ./data_folder { DataFolder }
 import ./gateway { UnrelatedRequest }
 import ./layout { Deck, Limit }
 import ./loading { Refusal, WrongCaller }
 import ./phone { Phone }
-import ./session { Session }
-import ./student { Call, MissingProgress, Stage, Student }
+import ./saving
+import ./student { MissingProgress, Stage }
 
 // Shows programming exercises as phone menu screens, and records the answers.
 type Command =
   | screens(lesson: cli.File, Preview)  // print every screen of a lesson
-  | reply(lesson: cli.File, Request)  // take a gateway's request, and print the next screen
+  | reply(lesson: cli.File, ReplyOptions)  // take a gateway's request, and print the next screen
   | record(Lookup)  // print a session's answers, and where the student went back
   | class(lesson: cli.File, Listing)  // print every student's attempts at a lesson
 
@@ -24,7 +22,7 @@ data Preview {
   limit: Limit = default_limit,  // the most bytes on one screen
 }
 
-data Request {
+data ReplyOptions {
   session: cli.AnyText,          // the gateway's id for the session
   text: cli.AnyText,             // all of the replies so far, joined by asterisks
   phone: Phone?,                 // the student's number, so that they can carry on in a later call
@@ -46,7 +44,7 @@ data Listing {
 Command is cli.Cli
 Preview is cli.Cli { limit as "--limit BYTES" }
 
-Request is cli.Cli {
+ReplyOptions is cli.Cli {
   session as "--session ID", text as "--text TEXT", phone as "--phone NUMBER"
   limit as "--limit BYTES", data as "--data DIR"
 }
@@ -57,7 +55,7 @@ Listing is cli.Cli { data as "--data DIR" }
 const default_limit = 160
 
 // A student is shown a screen only once the session that it comes from has been saved.
-claim before print_response(shown) { last save_request returned saved and saved == shown }
+claim before print_response(shown) { last saving.save_request returned saved and saved == shown }
 
 claim never uses Stdout except [
   print_response,
@@ -68,7 +66,7 @@ claim never uses Stdout except [
   cli.report,
 ]
 
-claim never uses files except [files.read, save_request]
+claim never uses files except [files.read, saving.save_request]
 
 fn print_screens(deck: Deck) {
   io.with_stdout(
@@ -86,117 +84,20 @@ fn chosen_folder(data: cli.File?) -> DataFolder {
   DataFolder { path: if data is some(folder) { folder.path() } else { "sessions" } }
 }
 
-fn uptime() -> Int { unix.Process.read_clock(:since_boot) }
-
-// Applies the request to what's saved, and returns what its call then shows.
-fn save_request(lesson_path: Path, request: Request) -> Stage {
-  claim if succeeds { io.update returned _ }
-  claim if succeeds and request.phone is not none {
-    last save_student returned shown and shown == result
+fn answer_request(lesson_path: Path, options: ReplyOptions) {
+  claim before saving.save_request(_, request) {
+    request.limit == options.limit and request.phone == options.phone
   }
 
-  claim if succeeds and request.phone is none {
-    result is :in_lesson(saved, _) and result.response().size - "CON ".size <= saved.deck.limit
+  request = saving.Request {
+    id: options.session.text(),
+    text: options.text.text(),
+    phone: options.phone,
+    lesson_path,
+    limit: options.limit,
   }
 
-  claim before loading.load_deck(_, limit) { limit == request.limit }
-
-  came = uptime()  // Any use of a file may wait, so this comes first.
-  folder = chosen_folder(request.data)
-  io.make_private_folders(folder.path)
-  if request.phone is some(phone) {
-    save_student_request(folder, lesson_path, request, phone, came)
-  } else {
-    saved = save_session(folder, lesson_path, request)
-    :in_lesson(saved, saved.deck.limit)
-  }
-}
-
-// Applies the request to the saved session, or starts one, and returns what it saved. Requests for
-// one session take turns, so a repeat that overlaps its original is still seen as a repeat.
-fn save_session(folder: DataFolder, lesson_path: Path, request: Request) -> Session {
-  save_file(folder.session_file(request.session.text()), contents => {
-    var current = if contents is some(saved) {
-      loading.decode_session(saved)
-    } else {
-      Session(loading.load_deck(lesson_path, request.limit), request.text.text())
-    }
-
-    current.receive(request.text.text())
-    (json.encode(current), current)
-  })
-}
-
-// A first request saves its call, and only then waits for its turn at the student's file. So the
-// call keeps its place among the others, even if that fails or a repeat gets there first.
-fn save_student_request(
-  folder: DataFolder,
-  lesson_path: Path,
-  request: Request,
-  phone: Phone,
-  came: Int,
-) -> Stage {
-  id = request.session.text()
-  call = loading.load_call(folder, id, phone) else {
-    deck = loading.load_deck(lesson_path, request.limit)
-    caller = loading.load_student(folder, deck.title, phone)
-    placed = save_arrival(folder, caller, came)
-    earlier_calls = caller.visits.count(visit => visit.arrival <= placed)
-    Call { phone, id, deck, earlier_calls, arrival: placed, first_request: request.text.text() }
-  }
-
-  save_student(folder, save_call(folder, call), request.text.text())
-}
-
-// Returns a new call's place among the student's. Their latest arrival has a file of its own, since
-// a call that failed part of the way isn't in theirs.
-fn save_arrival(folder: DataFolder, caller: Student, came: Int) -> Arrival {
-  io.make_private_folders(folder.students_folder())
-  save_file(folder.arrival_file(caller.phone), contents => {
-    var latest = loading.decode_arrival(contents, caller.phone)
-
-    // The file may have been lost, or replaced by an older copy.
-    for visit in caller.visits { latest = max(latest, visit.arrival) }
-    placed = arrival.place(latest, came, uptime())
-    (json.encode(max(latest, placed)), placed)
-  })
-}
-
-// Returns how the call began, which is as `proposed` unless another request has saved it first.
-fn save_call(folder: DataFolder, proposed: Call) -> Call {
-  save_file(folder.session_file(proposed.id), contents => {
-    call = if contents is some(saved) {
-      loading.decode_call(saved, proposed.phone)
-    } else {
-      proposed
-    }
-
-    (json.encode(call), call)
-  })
-}
-
-fn save_student(folder: DataFolder, call: Call, text: Str) -> Stage {
-  claim if succeeds { io.update returned _ }
-
-  io.make_private_folders(folder.lesson_folder(call.deck.title))
-  save_file(folder.student_file(call.deck.title, call.phone), contents => {
-    var current = loading.decode_student(contents, call.deck.title, call.phone)
-    stage = current.receive(call, text)
-    (json.encode(current), stage)
-  })
-}
-
-// Replaces a file while other requests wait their turn. `change` gets its contents, or none if it's
-// missing, and returns the new ones along with a value, which this returns once they're saved.
-fn save_file<T: Owned, E>(path: Path, change: readonly fn([u8]?) -> (Text, T) fails E) -> T {
-  var outcome: T? = none
-  io.update(path, contents => {
-    (encoded, value) = change(contents)
-    outcome = value
-    encoded.into_bytes()
-  })
-
-  outcome else panic("io.update calls its closure before it succeeds")
+  print_response(saving.save_request(chosen_folder(options.data), request))
 }
 
 // The gateway gets no final newline, since that would add a byte to the screen.
@@ -256,7 +157,7 @@ fn print_class(lesson_path: Path, listing: Listing) -> u8 {
 fn run(command: Command) -> u8 {
   match command {
     :screens(file, preview) => print_screens(loading.load_deck(file.path(), preview.limit))
-    :reply(file, request) => print_response(save_request(file.path(), request))
+    :reply(file, options) => answer_request(file.path(), options)
     :record(lookup) => print_record(lookup)
     :class(file, listing) => return print_class(file.path(), listing)
   }
