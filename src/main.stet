@@ -117,7 +117,6 @@ fn print_record(lookup: Lookup) {
   io.write_stdout(if lookup.json { json.encode(record) + "\n" } else { record.report() })
 }
 
-// Returns the exit code, which is 1 if a student had to be left out.
 fn print_class(lesson_path: Path, listing: Listing) -> u8 {
   folder = chosen_folder(listing.data)
   title = loading.load_lesson(lesson_path).title
@@ -125,33 +124,7 @@ fn print_class(lesson_path: Path, listing: Listing) -> u8 {
     fail io.error(folder.path, :missing)
   }
 
-  var entries = List<class.Entry>(), exit_code: u8 = 0
-  for phone in folder.list_students(title) {
-    found = loading.decode_student(
-      io.read(folder.student_file(title, phone)),
-      title,
-      phone,
-    ) catch e {
-      exit_code = match e {
-        Refusal(refusal) => refusal.report()
-        io.Error(cause) => io.report(1, "pager: {cause}")
-      }
-
-      continue
-    }
-
-    entries.append(class.entries(found))
-  }
-
-  io.write_stdout(
-    if listing.json {
-      json.encode(entries) + "\n"
-    } else {
-      entries.map(entry => entry.report()).join("")
-    }
-  )
-
-  exit_code
+  class.print_list(folder, title, listing.json)
 }
 
 fn run(command: Command) -> u8 {
