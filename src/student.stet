@@ -13,19 +13,18 @@ import ./session { Session, carries_on }
 pub data Call {
   phone: Phone,
   id: Text,
-  deck: Deck,           // the lesson, at the call's limit
-  earlier_calls: Size,  // how many visits the student had when its first request came
+  deck: Deck,  // the lesson, at the call's limit
 
-  // Calls that an earlier release saved don't have these.
+  // How many earlier calls the student's file had when this one came. That shows whether the file
+  // has lost calls since, and it's all that can put a call with no arrival in order.
+  earlier_calls: Size,
+
+  // Calls that early builds saved don't have these. Only `admission` has to allow for that.
   arrival: Arrival? = none,
   first_request: Text? = none,
 }
 
 pub Call is Json { is_saved = true }
-
-fn Call.may_begin_with(self, request: Str) -> Bool {
-  @first_request is none or @first_request == request
-}
 
 // The student's file doesn't know a call that has gone past its first request.
 pub data MissingProgress {}
@@ -75,13 +74,6 @@ pub fn Student.new(take phone: Phone, lesson: Str) -> Student {
 
 fn Student.find_visit(self, id: Str) -> Int? { @visits.find_where(visit => visit.id == id) }
 
-// Whether a call that came after this one has begun. With no arrival to go by, that's any that has
-// begun since this one was saved.
-fn Student.has_later_call(self, call: Call) -> Bool {
-  arrival = call.arrival else return @visits.size > call.earlier_calls
-  @visits.any(visit => visit.arrival > arrival)
-}
-
 // Returns the attempt that a call is on or is offered, or else was when it ended.
 pub fn Student.attempt_of(self, call: Call) -> Session? {
   @attempts[@visits[try @find_visit(call.id)].attempt]
@@ -99,7 +91,7 @@ pub fn Student.receive(edit self, call: Call, request: Str) -> Stage {
 
   // A reply never begins a call, and only a call that a later one has overtaken is told it's
   // closed.
-  spec is_first = call.first_request is none or call.first_request == request
+  spec is_first = call.may_begin_with(request)
   claim if not (old self).has_call(call) and not is_first {
     self == old self
       and if (old self).is_earlier(call) and old @visits.size > call.earlier_calls {
@@ -173,24 +165,20 @@ pub fn Student.receive(edit self, call: Call, request: Str) -> Stage {
     if other.id != call.id and (old self).fits(other) { @fits(other) }
   }
 
-  at = @find_visit(call.id) else {
-    // A newer call may have begun while its first request was waiting, or before that was repeated.
-    is_overtaken = @has_later_call(call)
-    if call.may_begin_with(request) {
-      return if is_overtaken { :closed } else { @begin_call(call, request) }
+  if @find_visit(call.id) is some(at) {
+    @continue_call(at, call, request)
+  } else {
+    match @admission(call, request) {
+      :begins => @begin_call(call, request)
+      :overtaken => :closed
+      :lost => fail MissingProgress {}
     }
-
-    // A file with no more calls than when this one came has lost some, whatever has begun since.
-    if is_overtaken and @visits.size > call.earlier_calls { return :closed }
-    fail MissingProgress {}
   }
+}
 
-  visit = @visits[at]
-  if visit.is_closed { return :closed }
-  if at + 1 == @visits.size and @offer is not none { return @answer_offer(call, request) }
-
-  @attempts[visit.attempt].receive(request)
-  :in_lesson(@attempts[visit.attempt], call.deck.limit)
+spec fn Call.may_begin_with(self, request: [u8]) -> Bool {
+  first = @first_request else return true
+  first == request
 }
 
 spec fn Student.has_call(self, call: Call) -> Bool {
@@ -227,6 +215,30 @@ spec fn keeps_attempts(before: [Session], after: [Session]) -> Bool {
   }
 }
 
+// What becomes of a call that the student's file doesn't know.
+type Admission = begins | overtaken | lost
+
+fn Student.admission(self, call: Call, request: Str) -> Admission {
+  has_gained_calls = @visits.size > call.earlier_calls
+
+  // If an early build saved the call, any request may be its first, and any call that has begun
+  // since counts as a later one.
+  is_first = call.first_request is none or call.first_request == request
+  has_later_call = if call.arrival is some(arrival) {
+    @visits.any(visit => visit.arrival > arrival)
+  } else {
+    has_gained_calls
+  }
+
+  if is_first {
+    // A later call may have begun while this request was waiting, or before it was repeated.
+    if has_later_call { :overtaken } else { :begins }
+  } else {
+    // A file with no more calls than when this one came has lost some, whatever has begun since.
+    if has_later_call and has_gained_calls { :overtaken } else { :lost }
+  }
+}
+
 // An attempt keeps its own screens, which may not fit a lower limit.
 fn Student.can_resume(self, call: Call) -> Bool {
   @attempts.last() is some(latest)
@@ -248,6 +260,16 @@ fn Student.begin_call(edit self, call: Call, request: Str) -> Stage {
   })
 
   @newest_stage(call)
+}
+
+// `at` is the position of the call's visit.
+fn Student.continue_call(edit self, at: Int, call: Call, request: Str) -> Stage {
+  visit = @visits[at]
+  if visit.is_closed { return :closed }
+  if at + 1 == @visits.size and @offer is not none { return @answer_offer(call, request) }
+
+  @attempts[visit.attempt].receive(request)
+  :in_lesson(@attempts[visit.attempt], call.deck.limit)
 }
 
 fn Student.answer_offer(edit self, call: Call, request: Str) -> Stage {

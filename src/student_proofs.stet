@@ -43,10 +43,11 @@ pub fn earlier_call_is_harmless(
       earlier.earlier_calls <= student.visits.size
     }
 
-  require not student.has_later_call(newer)
+  proved require not student.is_earlier(newer)
   require newer.id != earlier.id, student.visits.all(visit => visit.id != newer.id)
   require between.all(((from, _)) => from.id != earlier.id or from == earlier)
-  require not between.is_empty(), between[0].0 == newer, newer.may_begin_with(between[0].1)
+  require not between.is_empty(), between[0].0 == newer
+  proved require newer.may_begin_with(between[0].1)
   claim result
 
   var current = student
