@@ -88,7 +88,7 @@ fn Trial.dial(edit self, edition: Edition, request: Str) {
     id: "{at}",
     deck: edition.deck(),
     earlier_calls: at,
-    arrival: Arrival { uptime: at },
+    arrival: Arrival { uptime: at + 1 },
     first_request: request,
   })
 

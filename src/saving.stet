@@ -57,13 +57,10 @@ fn save_session(folder: DataFolder, request: Request) -> Session {
 // student's file. So the call keeps its place among the others, even if that last save fails or a
 // repeat gets there first.
 fn save_student_request(folder: DataFolder, request: Request, phone: Phone, came: Int) -> Stage {
-  id = request.id
-  call = loading.load_call(folder, id, phone) else {
+  call = loading.load_call(folder, request.id, phone) else {
     deck = loading.load_deck(request.lesson_path, request.limit)
     caller = loading.load_student(folder, deck.title, phone)
-    placed = save_arrival(folder, caller, came)
-    earlier_calls = caller.visits.count(visit => visit.arrival <= placed)
-    Call { phone, id, deck, earlier_calls, arrival: placed, first_request: request.text }
+    caller.new_call(request.id, deck, save_arrival(folder, caller, came), request.text)
   }
 
   save_student(folder, save_call(folder, call), request.text)
@@ -77,7 +74,10 @@ fn save_arrival(folder: DataFolder, caller: Student, came: Int) -> Arrival {
     var latest = loading.decode_arrival(contents, caller.phone)
 
     // The file may have been lost, or replaced by an older copy.
-    for visit in caller.visits { latest = max(latest, visit.arrival) }
+    for visit in caller.visits {
+      if visit.arrival is some(known) { latest = max(latest, known) }
+    }
+
     placed = arrival.place(latest, came, uptime())
     (json.encode(max(latest, placed)), placed)
   })

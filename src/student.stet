@@ -8,6 +8,7 @@ import ./layout { Deck, Limit }
 import ./offer { Offer }
 import ./phone { Phone }
 import ./session { Session, carries_on }
+import ./visit { Visit }
 
 // What a call began with, which never changes.
 pub data Call {
@@ -28,9 +29,6 @@ pub Call is Json { is_saved = true }
 
 // The student's file doesn't know a call that has gone past its first request.
 pub data MissingProgress {}
-
-// Where a call stands among the student's. `attempt` is a position in their attempts.
-pub data Visit { id: Text, attempt: Size, is_closed: Bool = false, arrival: Arrival = Arrival {} }
 
 pub type Student {
   pub readonly phone: Phone,
@@ -72,6 +70,12 @@ pub fn Student.new(take phone: Phone, lesson: Str) -> Student {
   Student { phone, lesson, attempts: [], visits: [] }
 }
 
+// Returns a call whose first request has just come. It hasn't begun until that's received.
+pub fn Student.new_call(self, id: Str, take deck: Deck, arrival: Arrival, request: Str) -> Call {
+  earlier_calls = @visits.count(visit => not visit.came_after(arrival))
+  Call { phone: @phone, id, deck, earlier_calls, arrival, first_request: request }
+}
+
 fn Student.find_visit(self, id: Str) -> Int? { @visits.find_where(visit => visit.id == id) }
 
 // Returns the attempt that a call is on or is offered, or else was when it ended.
@@ -108,7 +112,7 @@ pub fn Student.receive(edit self, call: Call, request: Str) -> Stage {
     succeeds
       and @visits.size == old @visits.size + 1
       and @visits[@visits.size - 1].id == call.id
-      and @visits[@visits.size - 1].arrival == (call.arrival else Arrival {})
+      and @visits[@visits.size - 1].arrival == call.arrival
   }
 
   claim @visits.size >= old @visits.size and every at, visit in old @visits {
@@ -190,7 +194,7 @@ spec fn Student.is_earlier(self, call: Call) -> Bool {
   if @has_call(call) {
     any at in 0..@visits.size - 1 { @visits[at].id == call.id }
   } else if call.arrival is some(arrival) {
-    any visit in @visits { visit.arrival > arrival }
+    any visit in @visits { visit.arrival is some(other) and other > arrival }
   } else {
     @visits.size > call.earlier_calls
   }
@@ -225,7 +229,7 @@ fn Student.admission(self, call: Call, request: Str) -> Admission {
   // since counts as a later one.
   is_first = call.first_request is none or call.first_request == request
   has_later_call = if call.arrival is some(arrival) {
-    @visits.any(visit => visit.arrival > arrival)
+    @visits.any(visit => visit.came_after(arrival))
   } else {
     has_gained_calls
   }
@@ -253,12 +257,7 @@ fn Student.begin_call(edit self, call: Call, request: Str) -> Stage {
   }
 
   if @offer is none { @attempts.push(Session(call.deck, request)) }
-  @visits.push(Visit {
-    id: call.id,
-    attempt: @attempts.size - 1,
-    arrival: call.arrival else Arrival {},
-  })
-
+  @visits.push(Visit { id: call.id, attempt: @attempts.size - 1, arrival: call.arrival })
   @newest_stage(call)
 }
 

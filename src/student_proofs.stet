@@ -69,13 +69,15 @@ pub fn newest_call_stays_open(
   between: [(Call, Text)],
   request: Str,
 ) -> Bool {
-  require student.visits.all(visit => visit.id != newest.id and came_before(visit.arrival, newest))
-  require between.all(((from, _)) => {
-    from == newest
-      or (from.id != newest.id and from.arrival is some(at) and came_before(at, newest))
+  require newest.arrival is not none
+  proved require every visit in student.visits {
+    visit.id != newest.id and (visit.arrival is none or is_before(visit.arrival, newest.arrival))
+  }
+
+  proved require between.all(((from, _)) => {
+    from == newest or (from.id != newest.id and is_before(from.arrival, newest.arrival))
   })
 
-  require newest.arrival is not none
   claim result
 
   var current = student
@@ -91,7 +93,9 @@ pub fn newest_call_stays_open(
   stage is not :closed
 }
 
-fn came_before(arrival: Arrival, call: Call) -> Bool { call.arrival is some(own) and arrival < own }
+spec fn is_before(one: Arrival?, other: Arrival?) -> Bool {
+  one is some(first) and other is some(second) and first < second
+}
 
 // Past the Resume screen, the newest call treats a request just as a call with no number does. So
 // what's proved of a session holds for it too.
