@@ -1,5 +1,5 @@
 // One student's attempts at one lesson, and the calls in which they made them.
-part student_proofs
+part student_proofs, student_terms
 
 import json { Json }
 import ./arrival { Arrival }
@@ -86,17 +86,17 @@ pub fn Student.attempt_of(self, call: Call) -> Session? {
 // Takes in a request of one of this student's calls, and returns what that call then shows.
 pub fn Student.receive(edit self, call: Call, request: Str) -> Stage {
   claim if fails { self == old self }
-  claim keeps_attempts(old @attempts, @attempts)
+  claim keeps_attempts(old @attempts, @attempts), keeps_visits(old @visits, @visits)
 
-  // Beginning a call, and whatever is sent on the Resume screen, leave every record as it was.
-  claim if not (old self).has_call(call) or old @offer is not none {
-    every at, attempt in old @attempts { @attempts[at].history == attempt.history }
+  // A call that the file doesn't know is begun by its first request, and never by a reply. It's
+  // told that it's closed only if a later call has overtaken it.
+  claim if (old self).is_new(call) and call.may_begin_with(request) {
+    succeeds
+      and becomes_newest(call, old @visits, @visits)
+      and opens_on(result, call, request, old @attempts, @attempts)
   }
 
-  // A reply never begins a call, and only a call that a later one has overtaken is told it's
-  // closed.
-  spec is_first = call.may_begin_with(request)
-  claim if not (old self).has_call(call) and not is_first {
+  claim if not (old self).has_call(call) and not call.may_begin_with(request) {
     self == old self
       and if (old self).is_earlier(call) and old @visits.size > call.earlier_calls {
         succeeds and result is :closed
@@ -107,52 +107,18 @@ pub fn Student.receive(edit self, call: Call, request: Str) -> Stage {
     never fails MissingProgress
   }
 
-  // A new call becomes the newest, which makes every other an earlier one for good.
-  claim if (old self).is_new(call) and is_first {
-    succeeds
-      and @visits.size == old @visits.size + 1
-      and @visits[@visits.size - 1].id == call.id
-      and @visits[@visits.size - 1].arrival == call.arrival
-  }
-
-  claim @visits.size >= old @visits.size and every at, visit in old @visits {
-    @visits[at].id == visit.id and @visits[at].arrival == visit.arrival
-  }
-
   // An earlier call is either closed, or has finished the lesson.
-  claim if (old self).is_earlier(call) {
-    self == old self
-      and (fails
-        or result is :closed
-        or (result is :in_lesson(attempt, _) and attempt.is_finished()))
-  }
+  claim if (old self).is_earlier(call) { self == old self and (fails or result.is_over()) }
 
-  // The Resume screen comes up exactly when it should, and its keys do what it says.
-  claim if (old self).is_new(call) and is_first {
-    if old @attempts.last() is some(latest)
-        and not latest.is_finished()
-        and latest.deck.limit <= call.deck.limit {
-      succeeds and result is :resuming(_) and @attempts == old @attempts
-    } else {
-      succeeds
-        and result is :in_lesson(_, _)
-        and @attempts == old @attempts + [Session(call.deck, request)]
-    }
-  }
-
+  // The Resume screen's keys do what it says. Neither they nor beginning a call change any record.
   claim if (old self).is_newest(call)
       and old @offer is some(offer)
       and gateway.compare(offer.latest_request, request) is :reply(reply) {
-    succeeds and match result {
-      :in_lesson(attempt, _) if reply.trim() == "1" => @attempts.size == old @attempts.size
-        and attempt.latest_request == request
-        and carries_on(old @attempts[old @attempts.size - 1], attempt)
-      :in_lesson(attempt, _) => reply.trim() == "2"
-        and @attempts == old @attempts + [attempt]
-        and attempt == Session(call.deck, request)
-      :resuming(_) => reply.trim() != "1" and reply.trim() != "2" and @attempts == old @attempts
-      :closed => false
-    }
+    succeeds and follows_offer(reply, result, call, request, old @attempts, @attempts)
+  }
+
+  claim if not (old self).has_call(call) or old @offer is not none {
+    has_same_histories(old @attempts, @attempts)
   }
 
   // The student is shown the attempt that's kept, and not a copy that has gone further.
@@ -177,45 +143,6 @@ pub fn Student.receive(edit self, call: Call, request: Str) -> Stage {
       :overtaken => :closed
       :lost => fail MissingProgress {}
     }
-  }
-}
-
-spec fn Call.may_begin_with(self, request: [u8]) -> Bool {
-  first = @first_request else return true
-  first == request
-}
-
-spec fn Student.has_call(self, call: Call) -> Bool {
-  any visit in @visits { visit.id == call.id }
-}
-
-// A call that came after this one has begun.
-spec fn Student.is_earlier(self, call: Call) -> Bool {
-  if @has_call(call) {
-    any at in 0..@visits.size - 1 { @visits[at].id == call.id }
-  } else if call.arrival is some(arrival) {
-    any visit in @visits { visit.arrival is some(other) and other > arrival }
-  } else {
-    @visits.size > call.earlier_calls
-  }
-}
-
-spec fn Student.is_new(self, call: Call) -> Bool { not @has_call(call) and not @is_earlier(call) }
-spec fn Student.is_newest(self, call: Call) -> Bool { @has_call(call) and not @is_earlier(call) }
-
-// The call isn't on an attempt that has a higher limit than its own, nor offered one.
-spec fn Student.fits(self, call: Call) -> Bool {
-  every visit in @visits {
-    visit.id != call.id or @attempts[visit.attempt].deck.limit <= call.deck.limit
-  }
-}
-
-// Every attempt keeps its number, its screens and its history, and only the latest can change.
-spec fn keeps_attempts(before: [Session], after: [Session]) -> Bool {
-  before.size <= after.size and every at, attempt in before {
-    after[at].deck == attempt.deck
-      and attempt.history.is_prefix_of(after[at].history)
-      and (at + 1 == before.size or after[at] == attempt)
   }
 }
 
