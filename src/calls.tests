@@ -2,7 +2,7 @@
 // list of replies, and finds its screen by sending them all in one call that never drops.
 import json
 import ./arrival { Arrival }
-import ./gateway { UnrelatedRequest }
+import ./gateway { UnrelatedRequest, next_request }
 import ./layout { Deck }
 import ./lesson
 import ./phone { Phone }
@@ -97,8 +97,7 @@ fn Trial.dial(edit self, edition: Edition, request: Str) {
 }
 
 fn Trial.reply(edit self, at: Int, reply: Str) {
-  latest = @model.calls[at].requests.last() else panic("a call has its first request")
-  request = if latest.is_empty() { reply + "" } else { "{latest}*{reply}" }
+  request = next_request(@model.calls[at].requests, reply)
   @model.calls[at].requests.push(request)
   @model.reply(at, reply)
   @deliver(at, request)

@@ -1,3 +1,13 @@
+// Returns what the gateway sends when the student replies, given the call's requests so far. A
+// blank first reply leaves the text empty, but the reply after it still gets its asterisk.
+pub fn next_request(requests: [Text], reply: Str) -> Text {
+  if requests == [""] { reply } else { "{requests[requests.size - 1]}*{reply}" }
+}
+
+expect next_request([""], "1") == "1"
+expect next_request(["", ""], "1") == "*1"
+expect next_request(["7"], "1") == "7*1"
+
 test "the new reply is whatever follows the latest request" {
   expect compare("", "1") == :reply("1")
   expect compare("1", "1*2") == :reply("2")

@@ -9,6 +9,7 @@ import server/scenarios {
   check_concurrent, power_loss, main_host, read_file, run_command, set_disk_fault, start_command,
   wait, write_file,
 }
+import ./gateway { next_request }
 import ./record { Answer, Record }
 
 const quiz = "# Quiz\n## sum\nWhat is 1+2?\n- 12\n- 3\n## product\nMultiply a by b.\n"
@@ -1017,10 +1018,8 @@ fn Losing.suffer(edit self, upset: Upset) {
     }
     :reply(pick) => {
       call = Int(pick) % @made.size
-      count = @made[call].requests.size
-      latest = @made[call].requests[count - 1]
-      @made[call].requests.push(if latest.is_empty() { "1" } else { "{latest}*1" })
-      @send(call, count)
+      @made[call].requests.push(next_request(@made[call].requests, "1"))
+      @send(call, @made[call].requests.size - 1)
     }
     :repeat(pick, which) => {
       call = Int(pick) % @made.size

@@ -1,7 +1,7 @@
 // Compares sessions on generated lessons with a model. The model knows only the text of the
 // screens, as a student does, and works out from that text what each reply should do.
 import json
-import ./gateway { UnrelatedRequest }
+import ./gateway { UnrelatedRequest, next_request }
 import ./layout
 import ./lesson
 import ./record { Answer, Event, WentBack }
@@ -150,8 +150,7 @@ fn Trial.new(shape: LessonShape) -> Trial {
 fn Trial.latest(self) -> Text { @requests[@requests.size - 1] }
 
 fn Trial.reply(edit self, reply: Str) {
-  is_first = @requests.size == 1
-  request = if is_first { reply + "" } else { "{@latest()}*{reply}" }
+  request = next_request(@requests, reply)
 
   // A blank first reply looks like a repeat, and its asterisk then seems to be part of the next.
   if not request.is_empty() {

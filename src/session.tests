@@ -1,3 +1,4 @@
+import ./gateway { next_request }
 import ./lesson
 
 // At this limit, "pick" takes two screens, with choice 1 on the first.
@@ -8,9 +9,7 @@ fn new_session(first_request: Str = "") -> Session {
 
 // Sends each reply as the gateway would.
 fn Session.send(edit self, replies: [Str]) {
-  for reply in replies {
-    @receive(if @latest_request.is_empty() { reply + "" } else { "{@latest_request}*{reply}" })
-  }
+  for reply in replies { @receive(next_request([@latest_request], reply)) }
 }
 
 // What the student's phone shows.
@@ -197,7 +196,7 @@ test "matches a model, whichever requests the gateway repeats" (steps: List<(Rep
   var session = after(["1"]), model = Model { trail: [:welcome, :pick_first] }
   var requests: List<Text> = ["", "1"]
   for (reply, repeated) in steps {
-    requests.push("{requests[requests.size - 1]}*{reply.text}")
+    requests.push(next_request(requests, reply.text))
     session.receive(requests[requests.size - 1])
     session.receive(requests[Int(repeated) % requests.size])
     model.send(reply)
