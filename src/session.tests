@@ -156,7 +156,8 @@ table Reply | text: Str {
   empty     | ""
 }
 
-// The lesson as a map of its screens, with no paging or parsing.
+// One lesson as a map of its screens, written by hand. The model in screen_text_model.tests takes
+// its screens from the real layout, so only this one would notice them being laid out wrongly.
 type Place = welcome | pick_first | pick_second | typing | closing | finished
 type Model { trail: List<Place> = [:welcome], pick: Text? = none, typed: Text? = none }
 
@@ -192,7 +193,7 @@ table landmark(place: Place) -> Str {
   :finished    => "Asante"
 }
 
-test "matches a model, whichever requests the gateway repeats" (steps: List<(Reply, u8)>) {
+test "follows the lesson's map, whichever requests the gateway repeats" (steps: List<(Reply, u8)>) {
   var session = after(["1"]), model = Model { trail: [:welcome, :pick_first] }
   var requests: List<Text> = ["", "1"]
   for (reply, repeated) in steps {
