@@ -13,6 +13,7 @@ import ./gateway { next_request }
 import ./record { Answer, Record }
 
 const quiz = "# Quiz\n## sum\nWhat is 1+2?\n- 12\n- 3\n## product\nMultiply a by b.\n"
+const sums = "# Sums\n\n## stars\nWrite 6 times 7.\n\n## half\nWhat is 8 // 2?\n- 2\n- 4\n"
 
 fn with_tool(scene: fn()) {
   scenarios.run(main, autostart: false, files: [("quiz.md", quiz)], scene)
@@ -110,13 +111,9 @@ test "a slip is shown as it is inside code, and other dashes and hashes are text
   })
 }
 
-fn request(text: Str) -> Text { "reply quiz.md --session s1 --text '{text}'" }
-fn send(text: Str) -> CommandResult { run_command(request(text)) }
+// Sends one request of the call "s1", which has no number.
+fn send(text: Str) -> CommandResult { run_command(request("s1", text, phone: none)) }
 fn responds(response: Str) -> CommandResult { CommandResult { stdout: response } }
-
-fn send_each(texts: [Str]) {
-  for text in texts { expect send(text).exit_code == 0 }
-}
 
 const welcome = "CON Welcome\nQuiz\n1: Start"
 const sum = "CON Q1/2\nWhat is 1+2?\n1: 12\n2: 3\n00:Back"
@@ -163,7 +160,11 @@ test "dialed digits, another screen's choice and a late repeat aren't recorded" 
 
 test "the record has the answers and the backtracking, without the noise" with scenarios {
   with_tool(() => {
-    send_each(["", "1", "1*9", "1*9*1", "1*9*1", "1*9*1*00", "1*9*1*00*2", "1*9*1*00*2*a*b"])
+    _ = dial(
+      "s1",
+      ["", "1", "1*9", "1*9*1", "1*9*1", "1*9*1*00", "1*9*1*00*2", "1*9*1*00*2*a*b"],
+      phone: none,
+    )
     expected = """
       Quiz (not finished)
       Answers:
@@ -178,7 +179,7 @@ test "the record has the answers and the backtracking, without the noise" with s
       """
     expect run_command("record --session s1") == CommandResult { stdout: expected }
 
-    send_each(["1*9*1*00*2*a*b*1"])
+    _ = dial("s1", ["1*9*1*00*2*a*b*1"], phone: none)
     expect run_command("record --session s1 --json").stdout
       == `{"lesson":"Quiz","finished":true,"answers":[{"exercise":"sum","choice":2,"text":"3"},`
         + `{"exercise":"product","text":"a*b"}],"history":[`
@@ -194,7 +195,7 @@ test "the record has the answers and the backtracking, without the noise" with s
 test "a typed answer reaches the record as it was typed" with scenarios {
   answer = each("  return x ", "*", "**kwargs*", "0", "Print(É)", "%2A+\\n")
   with_tool(() => {
-    send_each(["", "1", "1*1", "1*1*{answer}", "1*1*{answer}*1"])
+    _ = dial("s1", ["", "1", "1*1", "1*1*{answer}", "1*1*{answer}*1"], phone: none)
     printed = run_command("record --session s1 --json").stdout
     expect json.decode<Record>(printed).answers[1] == Answer { exercise: "product", text: answer }
   })
@@ -220,7 +221,7 @@ test "sessions are kept apart, even if their ids are alike" with scenarios {
 
 test "a typed answer can't forge a line of the record, or control the terminal" with scenarios {
   with_tool(() => {
-    send_each(["", "1", "1*1", "1*1* x\n  sum: went back\u{1b}\u{9b}"])
+    _ = dial("s1", ["", "1", "1*1", "1*1* x\n  sum: went back\u{1b}\u{9b}"], phone: none)
     report = run_command("record --session s1").stdout
     expect report.lines().size == 7
     expect not report.replace("\n", "").has_controls()
@@ -231,8 +232,8 @@ test "a new session's screens fill the limit that it was given, or else 160 byte
   (option, limit) = each(("--limit 40", 40), ("--limit 182", 182), ("", 160))
   with_tool(() => {
     write_file("quiz.md", "# T\n## a\n" + "x".repeat(400) + "\n- yes")
-    expect run_command("{request("")} {option}").exit_code == 0
-    send_each(["1"])
+    expect run_command("{request("s1", "", phone: none)} {option}").exit_code == 0
+    _ = dial("s1", ["1"], phone: none)
 
     // The notice of an invalid reply makes a screen as large as it gets.
     expect send("1*9").stdout.size == "CON ".size + limit
@@ -242,15 +243,16 @@ test "a new session's screens fill the limit that it was given, or else 160 byte
 test "a response ends with a newline only on a terminal" with scenarios {
   with_tool(() => {
     expect send("") == responds(welcome)
-    expect run_command(request(""), has_terminal: true) == responds(welcome + "\n")
+    expect run_command(request("s1", "", phone: none), has_terminal: true)
+      == responds(welcome + "\n")
   })
 }
 
 test "a new lesson file or limit reaches only new sessions" with scenarios {
   with_tool(() => {
-    send_each([""])
+    _ = dial("s1", [""], phone: none)
     write_file("quiz.md", "# Other\n## sum\nWhat is 1+2?\n- 3\n- 12")
-    expect run_command(request("1") + " --limit 38") == responds(sum)
+    expect run_command(request("s1", "1", phone: none) + " --limit 38") == responds(sum)
     expect run_command("reply quiz.md --session s2 --text ''")
       == responds("CON Welcome\nOther\n1: Start")
 
@@ -264,7 +266,7 @@ test "a refused request leaves the files as they were" with scenarios {
     expect run_command("reply missing.md --session s1 --text ''").exit_code == 2
     expect read_file("sessions/s1.json") is none
 
-    send_each(["", "1"])
+    _ = dial("s1", ["", "1"], phone: none)
     saved = read_file("sessions/s1.json")
     expect send("2*1") == refused("the text doesn't continue this session's earlier requests")
     expect read_file("sessions/s1.json") == saved
@@ -294,23 +296,31 @@ test "a session's id can begin with a dash" with scenarios {
 
 test "two requests at once act as if one came after the other" with scenarios {
   with_tool(() => {
-    send_each(["", "1"])
-    check_concurrent(request("1*1"), request(each("1*1", "1", "1*2", "1*1*x")))
+    _ = dial("s1", ["", "1"], phone: none)
+    check_concurrent(
+      request("s1", "1*1", phone: none),
+      request("s1", each("1*1", "1", "1*2", "1*1*x"), phone: none),
+    )
   })
 }
 
 test "two first requests at once start one session" with scenarios {
-  with_tool(() => check_concurrent(request(""), request(each("", "1"))))
+  with_tool(
+    () => check_concurrent(
+      request("s1", "", phone: none),
+      request("s1", each("", "1"), phone: none),
+    )
+  )
 }
 
 test "whatever fails, a session starts wholly or not at all" with scenarios {
-  with_tool(() => check_all_or_nothing(request("")))
+  with_tool(() => check_all_or_nothing(request("s1", "", phone: none)))
 }
 
 test "whatever fails, an answer is saved once when the gateway tries again" with scenarios {
   with_tool(() => {
-    send_each(["", "1"])
-    check_all_or_nothing(request("1*1"))
+    _ = dial("s1", ["", "1"], phone: none)
+    check_all_or_nothing(request("s1", "1*1", phone: none))
   })
 }
 
@@ -319,15 +329,17 @@ const ben = "0722000111"
 const resume = "CON Resume?\n1: Carry on\n2: Restart"
 const continued = "END Continued in a newer call."
 
-fn call_request(id: Str, text: Str, phone: Str = ann) -> Text {
-  "reply quiz.md --session {id} --text '{text}' --phone '{phone}'"
+// The command line for one of the gateway's requests.
+fn request(id: Str, text: Str, phone: Str? = ann) -> Text {
+  caller = if phone is some(number) { " --phone '{number}'" } else { "" }
+  "reply quiz.md --session {id} --text '{text}'{caller}"
 }
 
 // Sends each of a call's requests, and returns the last one's response.
-fn dial(id: Str, texts: [Str], phone: Str = ann, options: Str = "") -> Text {
+fn dial(id: Str, texts: [Str], phone: Str? = ann, options: Str = "") -> Text {
   var response = ""
   for text in texts {
-    outcome = run_command("{call_request(id, text, phone)} {options}")
+    outcome = run_command("{request(id, text, phone)} {options}")
     expect outcome.exit_code == 0 and outcome.stderr == ""
     response = outcome.stdout
   }
@@ -350,7 +362,7 @@ test "a student's call goes on under any form of their number" with scenarios {
     expect dial("a", [""], "0712345678") == welcome
     expect dial("a", ["1"], "254712345678") == sum
     expect dial("a", ["1*2"], "+254712345678") == product
-    expect run_command(call_request("a", "2"))
+    expect run_command(request("a", "2"))
       == refused("the text doesn't continue this session's earlier requests")
     expect run_command("record --session a").stdout
       == "Quiz (not finished)\nAnswers:\n  sum: chose 2 \"3\"\nHistory:\n  sum: chose 2 \"3\"\n"
@@ -359,24 +371,23 @@ test "a student's call goes on under any form of their number" with scenarios {
 
 test "anything but a phone number is a wrong option" with scenarios {
   with_tool(() => {
-    expect run_command(call_request("a", "", each("", "ann", "071234567", "-1234567"))).exit_code
-      == 2
+    expect run_command(request("a", "", each("", "ann", "071234567", "-1234567"))).exit_code == 2
     expect read_file("sessions/a.json") is none
   })
 }
 
 test "each request has to name the student that its call's first did" with scenarios {
   with_tool(() => {
-    send_each(["", "1"])
+    _ = dial("s1", ["", "1"], phone: none)
     _ = dial("closed", [""])
     _ = dial("a", [""])
     files = ["sessions/s1.json", "sessions/a.json", student_file("+254712345678")]
     before = files.map(path => read_file(path))
 
     wrong = each(
-      call_request("s1", "1*1"),
-      call_request("a", "1", ben),
-      call_request("closed", "1", ben),
+      request("s1", "1*1"),
+      request("a", "1", ben),
+      request("closed", "1", ben),
       "reply quiz.md --session a --text 1",
     )
 
@@ -389,7 +400,7 @@ test "each request has to name the student that its call's first did" with scena
 
 test "a new call closes only that student's calls for the lesson of that title" with scenarios {
   with_tool(() => {
-    send_each(["", "1"])
+    _ = dial("s1", ["", "1"], phone: none)
     _ = dial("ben", ["", "1"], ben)
     _ = dial("first", ["", "1", "1*2"])
 
@@ -399,7 +410,7 @@ test "a new call closes only that student's calls for the lesson of that title" 
     expect dial("first", ["1*2"]) == product
 
     write_file("copy.md", quiz)
-    expect run_command(call_request("second", "").replace("quiz.md", "copy.md")) == responds(resume)
+    expect run_command(request("second", "").replace("quiz.md", "copy.md")) == responds(resume)
     expect dial("first", [each("", "1*2", "1*2*x", "unrelated")]) == continued
     expect recorded_answers("first") == ["3"]
 
@@ -413,7 +424,7 @@ test "a new call that's refused closes nothing" with scenarios {
   with_tool(() => {
     _ = dial("a", ["", "1"])
     write_file("quiz.md", quiz + "- a choice that goes on and on")
-    expect run_command(call_request("b", "") + " --limit 40").exit_code == 1
+    expect run_command(request("b", "") + " --limit 40").exit_code == 1
     expect read_file("sessions/b.json") is none
     expect dial("a", ["1*1"]) == product
   })
@@ -427,8 +438,7 @@ test "a student's damaged file is refused, and left as it is" with scenarios {
     damaged = each("", "\{}", bens)
     write_file(student_file("+254712345678"), damaged)
 
-    outcome =
-      run_command(each(call_request("a", "1*1"), call_request("b", ""), "record --session a"))
+    outcome = run_command(each(request("a", "1*1"), request("b", ""), "record --session a"))
     expect outcome.exit_code == 1 and outcome.stdout == ""
     expect outcome.stderr.starts_with("pager: the file of +254712345678 for this lesson is damaged")
     expect read_file(student_file("+254712345678")) == damaged
@@ -488,19 +498,16 @@ test "each call's record is that of the whole attempt" with scenarios {
   })
 }
 
-test "the ticket's student carries on after a dropped call" with scenarios {
+test "a student carries on after a dropped call" with scenarios {
   with_tool(() => {
-    write_file(
-      "quiz.md",
-      "# Sums\n\n## stars\nWrite 6 times 7.\n\n## half\nWhat is 8 // 2?\n- 2\n- 4\n",
-    )
+    write_file("quiz.md", sums)
     half = "CON Q2/2\nWhat is 8 // 2?\n1: 2\n2: 4\n00:Back"
     expect dial("a", [""]) == "CON Welcome\nSums\n1: Start"
     expect dial("a", ["1"]) == "CON Q1/2\nWrite 6 times 7.\nType answer\n00:Back"
     expect dial("a", ["1*6*7"], "254712345678") == half
     expect dial("b", [""], "+254712345678") == resume
     expect dial("a", ["1*6*7*1"]) == continued
-    expect run_command(call_request("b", "2", ben))
+    expect run_command(request("b", "2", ben))
       == refused("--phone doesn't match this session's first request")
     expect dial("b", ["1"], "+254712345678") == half
     expect run_command("class quiz.md")
@@ -508,12 +515,9 @@ test "the ticket's student carries on after a dropped call" with scenarios {
   })
 }
 
-test "the ticket's student is reminded of each answer that they took back" with scenarios {
+test "a student is reminded of each answer that they took back" with scenarios {
   with_tool(() => {
-    write_file(
-      "quiz.md",
-      "# Sums\n\n## stars\nWrite 6 times 7.\n\n## half\nWhat is 8 // 2?\n- 2\n- 4\n",
-    )
+    write_file("quiz.md", sums)
     stars = "Write 6 times 7.\nType answer\n00:Back"
     half = "What is 8 // 2?\n1: 2\n2: 4\n00:Back"
     expect send("") == responds("CON Welcome\nSums\n1: Start")
@@ -549,7 +553,7 @@ test "a reminder has the room that its own call's limit leaves" with scenarios {
     texts: List<Text> = ["", "1", "1*2", "1*2*{answer}"]
     for text in texts {
       _ = dial("a", [text], options: "--limit 60")
-      expect run_command(request(text) + " --limit 60").exit_code == 0
+      expect run_command(request("s1", text, phone: none) + " --limit 60").exit_code == 0
     }
 
     // These requests name the default limit, but their calls keep the one that they began with.
@@ -565,7 +569,7 @@ test "a reminder has the room that its own call's limit leaves" with scenarios {
 
 test "class lists by number and then attempt, each with its own total" with scenarios {
   with_tool(() => {
-    send_each(["", "1", "1*1"])
+    _ = dial("s1", ["", "1", "1*1"], phone: none)
     _ = dial("short", [""], "9999999")
     _ = dial("long", [""], "2547123456780")
     _ = dial("a", ["", "1", "1*1", "1*1*00", "1*1*00*2"])
@@ -604,7 +608,7 @@ test "class --json has each record, after its phone and attempt" with scenarios 
 
 test "class prints nothing for a lesson with no attempts, or with no data folder" with scenarios {
   with_tool(() => {
-    if each(false, true) { send_each(["", "1"]) }
+    if each(false, true) { _ = dial("s1", ["", "1"], phone: none) }
     expect run_command("class quiz.md") == responds("")
     expect run_command("class quiz.md --json") == responds("[]\n")
     expect run_command("class missing.md").exit_code == 2
@@ -670,7 +674,7 @@ const class_list = "class quiz.md --json"
 test "whatever fails, a student's call begins wholly or not at all" with scenarios {
   with_tool(() => {
     if each(false, true) { _ = dial("a", ["", "1", "1*2"]) }
-    check_all_or_nothing(call_request("b", ""), reads: [class_list, "record --session b"])
+    check_all_or_nothing(request("b", ""), reads: [class_list, "record --session b"])
   })
 }
 
@@ -680,14 +684,14 @@ test "whatever fails, a student's reply is taken wholly or not at all" with scen
     _ = dial("b", [""])
     text = each("1", "2", "1*2")
     if text == "1*2" { _ = dial("b", ["1"]) }
-    check_all_or_nothing(call_request("b", text))
+    check_all_or_nothing(request("b", text))
   })
 }
 
 test "however a call ended, each answer whose next screen was seen is there" with scenarios {
   with_tool(() => {
     _ = dial("a", ["", "1", "1*2"])
-    last = simulate(() => run_command(call_request("a", "1*2*a*b")))
+    last = simulate(() => run_command(request("a", "1*2*a*b")))
     power_loss()
 
     screen = dial("b", ["", "1"])
@@ -703,7 +707,7 @@ test "however a call ended, each answer whose next screen was seen is there" wit
 test "a call whose first request was cut short can't close a newer one" with scenarios {
   with_tool(() => {
     _ = dial("a", ["", "1"])
-    _ = simulate(() => run_command(call_request("b", "")))
+    _ = simulate(() => run_command(request("b", "")))
 
     // With no trace of the request, its repeat can't be told from a new call.
     if read_file("sessions/b.json") is none { return }
@@ -717,10 +721,10 @@ test "a student's requests at once act as if one came after the other" with scen
   with_tool(() => {
     _ = dial("a", ["", "1"])
     (first, second) = each(
-      (call_request("a", "1*1"), call_request("a", "1*1")),
-      (call_request("a", "1*1"), call_request("b", "")),
-      (call_request("b", ""), call_request("a", "1*1")),
-      (call_request("b", ""), call_request("b", "")),
+      (request("a", "1*1"), request("a", "1*1")),
+      (request("a", "1*1"), request("b", "")),
+      (request("b", ""), request("a", "1*1")),
+      (request("b", ""), request("b", "")),
     )
 
     check_concurrent(first, second)
@@ -729,8 +733,8 @@ test "a student's requests at once act as if one came after the other" with scen
 
 test "two callers who begin one session at once can't share it" with scenarios {
   with_tool(() => {
-    other = each(call_request("s1", "", ben), request(""))
-    (first, second) = each((call_request("s1", ""), other), (other, call_request("s1", "")))
+    other = each(request("s1", "", ben), request("s1", "", phone: none))
+    (first, second) = each((request("s1", ""), other), (other, request("s1", "")))
     check_concurrent(first, second, reads: [class_list, "record --session s1"])
   })
 }
@@ -755,6 +759,14 @@ fn limit_file_size(bytes: Int) { main_host().edit_disk(disk => disk.max_file_siz
 const nearly_full = 1024
 const roomy = 1 << 30
 
+// Ann answers the first exercise, and then makes each of these calls while the disk is nearly full.
+fn fail_first_requests(ids: [Str]) {
+  _ = dial("old", ["", "1", "1*2"])
+  limit_file_size(nearly_full)
+  for id in ids { expect run_command(request(id, "")).exit_code == 2 }
+  limit_file_size(roomy)
+}
+
 // Starts a command, which stops in the middle of saving Ann's file, until it gets :cont.
 fn start_slow_save(command: Str) -> HostProcess {
   set_disk_fault(:slow(1s))
@@ -772,11 +784,11 @@ fn start_slow_save(command: Str) -> HostProcess {
 test "after a slow save, the newer of two waiting calls goes on" with scenarios {
   with_tool(() => {
     _ = dial("old", ["", "1"])
-    slow = start_slow_save(call_request("old", "1*2"))
+    slow = start_slow_save(request("old", "1*2"))
     wait(1s)
-    a = start_command(call_request("a", ""))
+    a = start_command(request("a", ""))
     wait(6.5s)
-    b = start_command(call_request("b", ""))
+    b = start_command(request("b", ""))
     wait(500ms)
 
     // The older call is the last to get its turn.
@@ -795,10 +807,7 @@ test "after a slow save, the newer of two waiting calls goes on" with scenarios 
 
 test "after two failed first requests, the newer call goes on" with scenarios {
   with_tool(() => {
-    _ = dial("old", ["", "1", "1*2"])
-    limit_file_size(nearly_full)
-    for id in ["a", "b"] { expect run_command(call_request(id, "")).exit_code == 2 }
-    limit_file_size(roomy)
+    fail_first_requests(["a", "b"])
 
     for id in each(["a", "b"], ["b", "a"]) { _ = dial(id, [""]) }
     expect dial("b", [""]) == resume
@@ -809,13 +818,10 @@ test "after two failed first requests, the newer call goes on" with scenarios {
 
 test "two calls that are repeated at once act as if one came after the other" with scenarios {
   with_tool(() => {
-    _ = dial("old", ["", "1", "1*2"])
-    limit_file_size(nearly_full)
-    for id in ["a", "b"] { expect run_command(call_request(id, "")).exit_code == 2 }
-    limit_file_size(roomy)
+    fail_first_requests(["a", "b"])
 
     (first, second) = each(("a", "b"), ("b", "a"))
-    check_concurrent(call_request(first, ""), call_request(second, ""))
+    check_concurrent(request(first, ""), request(second, ""))
   })
 }
 
@@ -831,10 +837,7 @@ fn restart_machine() {
 
 test "a new call is the newest after a restart, even if the arrivals were lost" with scenarios {
   with_tool(() => {
-    _ = dial("old", ["", "1", "1*2"])
-    limit_file_size(nearly_full)
-    expect run_command(call_request("a", "")).exit_code == 2
-    limit_file_size(roomy)
+    fail_first_requests(["a"])
     restart_machine()
     move_clock(-1h)
     if each(false, true) { remove_file(arrival_file) }
@@ -849,7 +852,7 @@ test "a damaged file of arrivals refuses only new calls" with scenarios {
   with_tool(() => {
     _ = dial("a", ["", "1"])
     write_file(arrival_file, "[")
-    outcome = run_command(call_request("b", ""))
+    outcome = run_command(request("b", ""))
     expect outcome.exit_code == 1 and outcome.stderr.contains("+254712345678.arrival is damaged")
     expect dial("a", ["1*2"]) == product
   })
@@ -888,7 +891,7 @@ fn Redialing.count(edit self, sent: SentRequest) {
 fn Redialing.send(edit self, call: Int, fate: Fate) {
   if fate is :saves_nothing { limit_file_size(0) }
   if fate is :fails_part_way { limit_file_size(nearly_full) }
-  command = call_request("c{call}", "")
+  command = request("c{call}", "")
   is_held = fate is :held_before_saving
   process = if is_held { start_held(command) } else { start_command(command) }
   wait(2s)
@@ -927,7 +930,7 @@ test "however a student's calls wait or fail, the one that came last is the one 
   set_time_limit(120s)
   with_tool(() => {
     _ = dial("old", ["", "1", "1*2"])
-    slow = start_slow_save(call_request("old", "1*2"))
+    slow = start_slow_save(request("old", "1*2"))
     if not is_behind_slow_save { slow.signal(:cont) }
     wait(1s)
 
@@ -963,7 +966,7 @@ test "a reply is refused if the student's file has lost its call" with scenarios
     if is_removed { remove_file(path) } else { write_file(path, older_copy) }
 
     for text in ["1*x", "1*x", "1"] {
-      expect run_command(call_request("a", text)) == refused(progress_missing)
+      expect run_command(request("a", text)) == refused(progress_missing)
     }
 
     expect read_file(path) == if is_removed { none } else { older_copy }
@@ -986,7 +989,7 @@ type Losing {
 }
 
 fn Losing.send(edit self, call: Int, which: Int) {
-  outcome = run_command(call_request("c{call}", @made[call].requests[which]))
+  outcome = run_command(request("c{call}", @made[call].requests[which]))
   contents = read_file(student_file("+254712345678"))
   is_overtaken = @current.calls.any(known => known > call)
   if @current.calls.has(call) {
