@@ -1,26 +1,22 @@
 // These tests run the real main on a simulated machine.
-import codec
 import file_details
-import sha256
 import system
 import tasks
 import server/scenarios {
-  CommandResult, HostProcess, remove_file, becomes_true, move_clock, check_all_or_nothing,
-  check_concurrent, power_loss, main_host, read_file, run_command, set_disk_fault, start_command,
-  wait, write_file,
+  CommandResult, HostProcess, check_all_or_nothing, check_concurrent, main_host, move_clock,
+  power_loss, read_file, remove_file, run_command, set_disk_fault, start_command, wait, write_file,
 }
-import ./gateway { next_request }
-import ./record { Answer, Record }
+import /src/gateway { next_request }
+import /src/record { Answer, Record }
+import ./end_to_end/helpers {
+  arrival_file, ben, continued, dial, limit_file_size, nearly_full, product, progress_missing, quiz,
+  recorded_answers, refused, request, responds, resume, roomy, send, start_slow_save, student_file,
+  sum, sums, welcome,
+}
 
-const quiz = "# Quiz\n## sum\nWhat is 1+2?\n- 12\n- 3\n## product\nMultiply a by b.\n"
-const sums = "# Sums\n\n## stars\nWrite 6 times 7.\n\n## half\nWhat is 8 // 2?\n- 2\n- 4\n"
-
-fn with_tool(scene: fn()) {
+// Runs a scene on a simulated machine that has the real main, and the quiz as quiz.md.
+pub fn with_tool(scene: fn()) {
   scenarios.run(main, autostart: false, files: [("quiz.md", quiz)], scene)
-}
-
-fn refused(message: Str) -> CommandResult {
-  CommandResult { exit_code: 1, stderr: "pager: {message}\n" }
 }
 
 test "screens prints each screen with its size" with scenarios {
@@ -110,14 +106,6 @@ test "a slip is shown as it is inside code, and other dashes and hashes are text
         + "--- 1/1, 22 bytes\nDone\n1: Finish\n00:Back\n"
   })
 }
-
-// Sends one request of the call "s1", which has no number.
-fn send(text: Str) -> CommandResult { run_command(request("s1", text, phone: none)) }
-fn responds(response: Str) -> CommandResult { CommandResult { stdout: response } }
-
-const welcome = "CON Welcome\nQuiz\n1: Start"
-const sum = "CON Q1/2\nWhat is 1+2?\n1: 12\n2: 3\n00:Back"
-const product = "CON Q2/2\nMultiply a by b.\nType answer\n00:Back"
 
 test "a session goes on from one run to the next, and repeats don't move it" with scenarios {
   with_tool(() => {
@@ -324,39 +312,6 @@ test "whatever fails, an answer is saved once when the gateway tries again" with
   })
 }
 
-const ann = "0712345678"
-const ben = "0722000111"
-const resume = "CON Resume?\n1: Carry on\n2: Restart"
-const continued = "END Continued in a newer call."
-
-// The command line for one of the gateway's requests.
-fn request(id: Str, text: Str, phone: Str? = ann) -> Text {
-  caller = if phone is some(number) { " --phone '{number}'" } else { "" }
-  "reply quiz.md --session {id} --text '{text}'{caller}"
-}
-
-// Sends each of a call's requests, and returns the last one's response.
-fn dial(id: Str, texts: [Str], phone: Str? = ann, options: Str = "") -> Text {
-  var response = ""
-  for text in texts {
-    outcome = run_command("{request(id, text, phone)} {options}")
-    expect outcome.exit_code == 0 and outcome.stderr == ""
-    response = outcome.stdout
-  }
-
-  response
-}
-
-fn recorded_answers(id: Str) -> List<Text> {
-  printed = run_command("record --session {id} --json").stdout
-  record = json.decode<Record>(printed) catch e { panic("{id} has no record: {e}") }
-  record.answers.map(answer => answer.text)
-}
-
-fn student_file(phone: Str, title: Str = "Quiz") -> Text {
-  "sessions/students/{codec.hex(sha256.sha256(title))}/{phone}.json"
-}
-
 test "a student's call goes on under any form of their number" with scenarios {
   with_tool(() => {
     expect dial("a", [""], "0712345678") == welcome
@@ -464,7 +419,9 @@ test "Restart takes the lesson and the limit as they were when the call began" w
 // A build that didn't time calls saved these, after Ann's call "a" had sent 1 and 2. A later one
 // saved her file again, and gave that call an arrival of zero.
 const untimed_call = embed "golden/untimed-call.json"
+
 const untimed_student = embed "golden/untimed-student.json"
+
 const resaved_student = embed "golden/untimed-student-resaved.json"
 
 test "a call that an early build saved goes on, until a new call takes over" with scenarios {
@@ -753,32 +710,12 @@ test "of three calls that begin at once, just one can go on" with scenarios {
   })
 }
 
-fn limit_file_size(bytes: Int) { main_host().edit_disk(disk => disk.max_file_size = bytes) }
-
-// There's room for a call's file, but not for that of a student who has answered.
-const nearly_full = 1024
-const roomy = 1 << 30
-
 // Ann answers the first exercise, and then makes each of these calls while the disk is nearly full.
 fn fail_first_requests(ids: [Str]) {
   _ = dial("old", ["", "1", "1*2"])
   limit_file_size(nearly_full)
   for id in ids { expect run_command(request(id, "")).exit_code == 2 }
   limit_file_size(roomy)
-}
-
-// Starts a command, which stops in the middle of saving Ann's file, until it gets :cont.
-fn start_slow_save(command: Str) -> HostProcess {
-  set_disk_fault(:slow(1s))
-  process = start_command(command)
-  expect becomes_true(1m, () => {
-    main_host()
-      .edit_disk(disk => disk.files.any((name, _) => name.contains("/.+254712345678.json")))
-  })
-
-  process.signal(:stop)
-  set_disk_fault(:ok)
-  process
 }
 
 test "after a slow save, the newer of two waiting calls goes on" with scenarios {
@@ -825,8 +762,6 @@ test "two calls that are repeated at once act as if one came after the other" wi
   })
 }
 
-const arrival_file = "sessions/students/+254712345678.arrival"
-
 // A simulated machine's uptime never begins again, so this makes the earlier calls' look higher.
 fn restart_machine() {
   for path in [arrival_file + "", student_file("+254712345678"), "sessions/a.json"] {
@@ -863,6 +798,7 @@ type Fate = goes_through | saves_nothing | fails_part_way | held_before_saving
 
 // A number picks one of the calls so far, or one of the requests that are held.
 type Mishap = dial(Fate) | repeat(u8, Fate) | release(u8) | set_clock_back
+
 type Mishaps = List<Mishap> where it.size <= 7
 
 type SentRequest { call: Int, order: Int, process: HostProcess }
@@ -954,8 +890,6 @@ test "however a student's calls wait or fail, the one that came last is the one 
   })
 }
 
-const progress_missing = "the saved progress of this call is missing, so dial again"
-
 test "a reply is refused if the student's file has lost its call" with scenarios {
   with_tool(() => {
     path = student_file("+254712345678")
@@ -976,10 +910,12 @@ test "a reply is refused if the student's file has lost its call" with scenarios
 
 // A number picks one of the calls so far, or one of a call's requests.
 type Upset = dial | dial_with_digits | reply(u8) | repeat(u8, u8) | back_up | restore | remove
+
 type Upsets = List<Upset> where it.size <= 14
 
 // The contents of a student's file, and the calls that it knows.
 type FileCopy { contents: Text? = none, calls: List<Int> = [] }
+
 type MadeCall { requests: List<Text>, known_at_first: Int }
 
 type Losing {
