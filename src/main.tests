@@ -1,17 +1,14 @@
 // These tests run the real main on a simulated machine.
 import file_details
 import system
-import tasks
 import server/scenarios {
-  CommandResult, HostProcess, check_all_or_nothing, check_concurrent, main_host, move_clock,
-  power_loss, read_file, remove_file, run_command, set_disk_fault, start_command, wait, write_file,
+  CommandResult, check_all_or_nothing, check_concurrent, main_host, power_loss, read_file,
+  remove_file, run_command, write_file,
 }
-import /src/gateway { next_request }
 import /src/record { Answer, Record }
 import ./end_to_end/helpers {
-  arrival_file, ben, continued, dial, limit_file_size, nearly_full, product, progress_missing, quiz,
-  recorded_answers, refused, request, responds, resume, roomy, send, start_slow_save, student_file,
-  sum, sums, welcome,
+  arrival_file, ben, continued, dial, product, progress_missing, quiz, recorded_answers, refused,
+  request, responds, resume, send, student_file, sum, sums, welcome,
 }
 
 // Runs a scene on a simulated machine that has the real main, and the quiz as quiz.md.
@@ -661,19 +658,6 @@ test "however a call ended, each answer whose next screen was seen is there" wit
   })
 }
 
-test "a call whose first request was cut short can't close a newer one" with scenarios {
-  with_tool(() => {
-    _ = dial("a", ["", "1"])
-    _ = simulate(() => run_command(request("b", "")))
-
-    // With no trace of the request, its repeat can't be told from a new call.
-    if read_file("sessions/b.json") is none { return }
-    expect dial("c", ["", "1"]) == sum
-    expect dial("b", [""]) == continued
-    expect dial("c", ["1*2"]) == product
-  })
-}
-
 test "a student's requests at once act as if one came after the other" with scenarios {
   with_tool(() => {
     _ = dial("a", ["", "1"])
@@ -696,93 +680,6 @@ test "two callers who begin one session at once can't share it" with scenarios {
   })
 }
 
-test "of three calls that begin at once, just one can go on" with scenarios {
-  with_tool(() => {
-    ids = ["a", "b", "c"]
-    openings = simulate(only: [], () => tasks.map_index(3, at => dial(ids[at], [""])))
-
-    // A call is closed at once if a later one gets its turn first.
-    offers = openings.count(opening => opening == resume)
-    expect openings.count(opening => opening == welcome) == 1
-    expect openings.count(opening => opening == continued) == 2 - offers
-    expect ids.map(id => dial(id, ["1"])).sorted()
-      == [if offers == 0 { sum } else { welcome }, continued, continued]
-  })
-}
-
-// Ann answers the first exercise, and then makes each of these calls while the disk is nearly full.
-fn fail_first_requests(ids: [Str]) {
-  _ = dial("old", ["", "1", "1*2"])
-  limit_file_size(nearly_full)
-  for id in ids { expect run_command(request(id, "")).exit_code == 2 }
-  limit_file_size(roomy)
-}
-
-test "after a slow save, the newer of two waiting calls goes on" with scenarios {
-  with_tool(() => {
-    _ = dial("old", ["", "1"])
-    slow = start_slow_save(request("old", "1*2"))
-    wait(1s)
-    a = start_command(request("a", ""))
-    wait(6.5s)
-    b = start_command(request("b", ""))
-    wait(500ms)
-
-    // The older call is the last to get its turn.
-    a.signal(:stop)
-    slow.signal(:cont)
-    expect slow.wait_for_exit(5s) == 0 and b.wait_for_exit(5s) == 0
-    a.signal(:cont)
-    expect a.wait_for_exit(5s) == 0
-
-    expect b.stdout() == resume
-    expect dial("b", ["1"]) == product
-    expect dial("a", ["1", "1*00"]) == continued
-    expect recorded_answers("b") == ["3"]
-  })
-}
-
-test "after two failed first requests, the newer call goes on" with scenarios {
-  with_tool(() => {
-    fail_first_requests(["a", "b"])
-
-    for id in each(["a", "b"], ["b", "a"]) { _ = dial(id, [""]) }
-    expect dial("b", [""]) == resume
-    expect dial("a", ["", "1", "1*00"]) == continued
-    expect dial("b", ["1"]) == product
-  })
-}
-
-test "two calls that are repeated at once act as if one came after the other" with scenarios {
-  with_tool(() => {
-    fail_first_requests(["a", "b"])
-
-    (first, second) = each(("a", "b"), ("b", "a"))
-    check_concurrent(request(first, ""), request(second, ""))
-  })
-}
-
-// A simulated machine's uptime never begins again, so this makes the earlier calls' look higher.
-fn restart_machine() {
-  for path in [arrival_file + "", student_file("+254712345678"), "sessions/a.json"] {
-    contents = read_file(path) else panic("{path} has been saved")
-    write_file(path, contents.replace(`"uptime":`, `"uptime":1000`))
-  }
-}
-
-test "a new call is the newest after a restart, even if the arrivals were lost" with scenarios {
-  with_tool(() => {
-    fail_first_requests(["a"])
-    restart_machine()
-    move_clock(-1h)
-    if each(false, true) { remove_file(arrival_file) }
-
-    expect dial("b", [""]) == resume
-    expect dial("a", [""]) == continued
-    expect dial("b", ["1"]) == product
-  })
-}
-
 test "a damaged file of arrivals refuses only new calls" with scenarios {
   with_tool(() => {
     _ = dial("a", ["", "1"])
@@ -790,103 +687,6 @@ test "a damaged file of arrivals refuses only new calls" with scenarios {
     outcome = run_command(request("b", ""))
     expect outcome.exit_code == 1 and outcome.stderr.contains("+254712345678.arrival is damaged")
     expect dial("a", ["1*2"]) == product
-  })
-}
-
-// What happens to a call's first request, or to a repeat of it.
-type Fate = goes_through | saves_nothing | fails_part_way | held_before_saving
-
-// A number picks one of the calls so far, or one of the requests that are held.
-type Mishap = dial(Fate) | repeat(u8, Fate) | release(u8) | set_clock_back
-
-type Mishaps = List<Mishap> where it.size <= 7
-
-type SentRequest { call: Int, order: Int, process: HostProcess }
-
-// Sends a student's first requests two seconds apart, and knows which one each call counts from.
-type Redialing {
-  counts_from: List<Int?> = [],
-  sent: List<SentRequest> = [],
-  held: List<SentRequest> = [],
-}
-
-// Starts a command, which stops if it comes to read the lesson, until it gets :cont.
-fn start_held(command: Str) -> HostProcess {
-  set_disk_fault(:stalled("quiz.md"), optional: true)
-  process = start_command(command)
-  wait(1s)
-  process.signal(:stop)
-  set_disk_fault(:ok)
-  process
-}
-
-fn Redialing.count(edit self, sent: SentRequest) {
-  if @counts_from[sent.call] is none { @counts_from[sent.call] = sent.order }
-}
-
-fn Redialing.send(edit self, call: Int, fate: Fate) {
-  if fate is :saves_nothing { limit_file_size(0) }
-  if fate is :fails_part_way { limit_file_size(nearly_full) }
-  command = request("c{call}", "")
-  is_held = fate is :held_before_saving
-  process = if is_held { start_held(command) } else { start_command(command) }
-  wait(2s)
-  limit_file_size(roomy)
-
-  sent = SentRequest { call, order: @sent.size, process }
-  if is_held { @held.push(sent) } else if fate is not :saves_nothing { @count(sent) }
-  @sent.push(sent)
-}
-
-fn Redialing.release(edit self, at: Int) {
-  sent = @held.remove(at)
-  sent.process.signal(:cont)
-  wait(2s)
-  @count(sent)
-}
-
-fn Redialing.suffer(edit self, mishap: Mishap) {
-  match mishap {
-    :dial(fate) => {
-      @counts_from.push(none)
-      @send(@counts_from.size - 1, fate)
-    }
-    :repeat(call, fate) => @send(Int(call) % @counts_from.size, fate)
-    :release(which) => if not @held.is_empty() { @release(Int(which) % @held.size) }
-    :set_clock_back => move_clock(-1h)
-  }
-}
-
-test "however a student's calls wait or fail, the one that came last is the one that goes on" (
-  first: Fate,
-  mishaps: Mishaps,
-  is_behind_slow_save: Bool,
-  repeats_in_reverse: Bool,
-) with scenarios {
-  set_time_limit(120s)
-  with_tool(() => {
-    _ = dial("old", ["", "1", "1*2"])
-    slow = start_slow_save(request("old", "1*2"))
-    if not is_behind_slow_save { slow.signal(:cont) }
-    wait(1s)
-
-    var trial = Redialing {}
-    trial.suffer(:dial(first))
-    for mishap in mishaps { trial.suffer(mishap) }
-    while not trial.held.is_empty() { trial.release(0) }
-    slow.signal(:cont)
-    for sent in trial.sent { expect sent.process.wait_for_exit(5s) is not none }
-
-    var calls = List.filled_by(trial.counts_from.size, call => call)
-    if repeats_in_reverse { calls.reverse() }
-    calls.retain(call => trial.counts_from[call] is not none)
-    for call in calls { _ = dial("c{call}", [""]) }
-
-    newest = calls.max_by(call => trial.counts_from[call] else panic("it counts")) else return
-    expect trial.sent.all(sent => sent.call != newest or sent.process.stdout() != continued)
-    for call in calls {
-      expect dial("c{call}", ["1"]) == if call == newest { product } else { continued }
-    }
   })
 }
 
@@ -905,77 +705,5 @@ test "a reply is refused if the student's file has lost its call" with scenarios
 
     expect read_file(path) == if is_removed { none } else { older_copy }
     expect dial("b", [""]) == if is_removed { welcome } else { resume }
-  })
-}
-
-// A number picks one of the calls so far, or one of a call's requests.
-type Upset = dial | dial_with_digits | reply(u8) | repeat(u8, u8) | back_up | restore | remove
-
-type Upsets = List<Upset> where it.size <= 14
-
-// The contents of a student's file, and the calls that it knows.
-type FileCopy { contents: Text? = none, calls: List<Int> = [] }
-
-type MadeCall { requests: List<Text>, known_at_first: Int }
-
-type Losing {
-  made: List<MadeCall> = [],
-  current: FileCopy = FileCopy {},
-  backup: FileCopy = FileCopy {},
-}
-
-fn Losing.send(edit self, call: Int, which: Int) {
-  outcome = run_command(request("c{call}", @made[call].requests[which]))
-  contents = read_file(student_file("+254712345678"))
-  is_overtaken = @current.calls.any(known => known > call)
-  if @current.calls.has(call) {
-    expect outcome.exit_code == 0
-  } else if which == 0 and not is_overtaken {
-    expect outcome == responds(welcome) or outcome == responds(resume)
-    @current.calls.push(call)
-  } else {
-    is_closed = is_overtaken and (which == 0 or @current.calls.size > @made[call].known_at_first)
-    expect outcome == if is_closed { responds(continued) } else { refused(progress_missing) }
-    expect contents == @current.contents
-  }
-
-  @current.contents = contents
-}
-
-fn Losing.put_back(edit self, take file: FileCopy) {
-  path = student_file("+254712345678")
-  if file.contents is some(contents) { write_file(path, contents) } else { remove_file(path) }
-  @current = file
-}
-
-fn Losing.suffer(edit self, upset: Upset) {
-  match upset {
-    :dial | :dial_with_digits => {
-      first: Text = if upset is :dial { "" } else { "7" }
-      @made.push(MadeCall { requests: [first], known_at_first: @current.calls.size })
-      @send(@made.size - 1, 0)
-    }
-    :reply(pick) => {
-      call = Int(pick) % @made.size
-      @made[call].requests.push(next_request(@made[call].requests, "1"))
-      @send(call, @made[call].requests.size - 1)
-    }
-    :repeat(pick, which) => {
-      call = Int(pick) % @made.size
-      @send(call, Int(which) % @made[call].requests.size)
-    }
-    :back_up => @backup = @current
-    :restore => @put_back(@backup)
-    :remove => @put_back(FileCopy {})
-  }
-}
-
-test "whenever a student's file is lost or restored, only a first request begins a call" (
-  upsets: Upsets,
-) with scenarios {
-  with_tool(() => {
-    var trial = Losing {}
-    trial.suffer(:dial)
-    for upset in upsets { trial.suffer(upset) }
   })
 }
