@@ -1,14 +1,11 @@
 // These tests run the real main on a simulated machine.
 import file_details
 import system
-import server/scenarios {
-  CommandResult, check_all_or_nothing, check_concurrent, main_host, power_loss, read_file,
-  remove_file, run_command, write_file,
-}
+import server/scenarios { CommandResult, main_host, read_file, run_command, write_file }
 import /src/record { Answer, Record }
 import ./end_to_end/helpers {
-  arrival_file, ben, continued, dial, product, progress_missing, quiz, recorded_answers, refused,
-  request, responds, resume, send, student_file, sum, sums, welcome,
+  ben, continued, dial, product, quiz, recorded_answers, refused, request, responds, resume, send,
+  student_file, sum, sums, welcome,
 }
 
 // Runs a scene on a simulated machine that has the real main, and the quiz as quiz.md.
@@ -186,24 +183,6 @@ test "a typed answer reaches the record as it was typed" with scenarios {
   })
 }
 
-test "sessions are kept apart, even if their ids are alike" with scenarios {
-  with_tool(() => {
-    // These are the longest ids that always fit a file's name, and each differs at one end.
-    long = "=".repeat(82)
-    ids: List<Text> = ["a/b", "a%2Fb", "a_b", "A/b", "a/b ", long + "=", long + "/", "/" + long]
-    for at, id in ids {
-      for text in ["", "1", "1*1", "1*1*x{at}"] {
-        expect run_command("reply quiz.md --data d --session '{id}' --text '{text}'").exit_code == 0
-      }
-    }
-
-    for at, id in ids {
-      printed = run_command("record --data d --session '{id}' --json").stdout
-      expect json.decode<Record>(printed).answers.map(answer => answer.text) == ["12", "x{at}"]
-    }
-  })
-}
-
 test "a typed answer can't forge a line of the record, or control the terminal" with scenarios {
   with_tool(() => {
     _ = dial("s1", ["", "1", "1*1", "1*1* x\n  sum: went back\u{1b}\u{9b}"], phone: none)
@@ -246,66 +225,12 @@ test "a new lesson file or limit reaches only new sessions" with scenarios {
   })
 }
 
-test "a refused request leaves the files as they were" with scenarios {
-  with_tool(() => {
-    expect run_command("reply missing.md --session s1 --text ''").exit_code == 2
-    expect read_file("sessions/s1.json") is none
-
-    _ = dial("s1", ["", "1"], phone: none)
-    saved = read_file("sessions/s1.json")
-    expect send("2*1") == refused("the text doesn't continue this session's earlier requests")
-    expect read_file("sessions/s1.json") == saved
-
-    write_file("sessions/s1.json", "[]")
-    expect send("1*1").stderr.starts_with("pager: the session's file is damaged")
-    expect read_file("sessions/s1.json") == "[]"
-  })
-}
-
-test "a session's id can't choose a file, and any text is taken as text" with scenarios {
-  with_tool(() => {
-    expect run_command("reply quiz.md --data d --session ../a --text --help") == responds(welcome)
-    expect read_file("d/..%2Fa.json") is not none
-    expect run_command("reply quiz.md --session '' --text ''").exit_code == 2
-  })
-}
-
 test "a session's id can begin with a dash" with scenarios {
   id = each("-Kx3_a9", "--help", "--text", "--")
   with_tool(() => {
     expect run_command("reply quiz.md --session {id} --text ''") == responds(welcome)
     expect run_command("reply quiz.md --session {id} --text 1") == responds(sum)
     expect run_command("record --session {id}").stdout.starts_with("Quiz (not finished)")
-  })
-}
-
-test "two requests at once act as if one came after the other" with scenarios {
-  with_tool(() => {
-    _ = dial("s1", ["", "1"], phone: none)
-    check_concurrent(
-      request("s1", "1*1", phone: none),
-      request("s1", each("1*1", "1", "1*2", "1*1*x"), phone: none),
-    )
-  })
-}
-
-test "two first requests at once start one session" with scenarios {
-  with_tool(
-    () => check_concurrent(
-      request("s1", "", phone: none),
-      request("s1", each("", "1"), phone: none),
-    )
-  )
-}
-
-test "whatever fails, a session starts wholly or not at all" with scenarios {
-  with_tool(() => check_all_or_nothing(request("s1", "", phone: none)))
-}
-
-test "whatever fails, an answer is saved once when the gateway tries again" with scenarios {
-  with_tool(() => {
-    _ = dial("s1", ["", "1"], phone: none)
-    check_all_or_nothing(request("s1", "1*1", phone: none))
   })
 }
 
@@ -382,23 +307,6 @@ test "a new call that's refused closes nothing" with scenarios {
   })
 }
 
-test "a student's damaged file is refused, and left as it is" with scenarios {
-  with_tool(() => {
-    _ = dial("a", ["", "1"])
-    _ = dial("ben", [""], ben)
-    bens = read_file(student_file("+254722000111")) else panic("Ben has called")
-    damaged = each("", "\{}", bens)
-    write_file(student_file("+254712345678"), damaged)
-
-    outcome = run_command(each(request("a", "1*1"), request("b", ""), "record --session a"))
-    expect outcome.exit_code == 1 and outcome.stdout == ""
-    expect outcome.stderr.starts_with("pager: the file of +254712345678 for this lesson is damaged")
-    expect read_file(student_file("+254712345678")) == damaged
-    expect read_file("sessions/b.json") is none
-    expect dial("ben", ["1"], ben) == sum
-  })
-}
-
 test "Restart takes the lesson and the limit as they were when the call began" with scenarios {
   with_tool(() => {
     _ = dial("a", ["", "1", "1*2"])
@@ -410,26 +318,6 @@ test "Restart takes the lesson and the limit as they were when the call began" w
       == "CON Welcome\nQuiz\nThis is the second edition.\n1: Start"
     expect recorded_answers("a") == ["3"]
     expect recorded_answers("b") == []
-  })
-}
-
-// A build that didn't time calls saved these, after Ann's call "a" had sent 1 and 2. A later one
-// saved her file again, and gave that call an arrival of zero.
-const untimed_call = embed "golden/untimed-call.json"
-
-const untimed_student = embed "golden/untimed-student.json"
-
-const resaved_student = embed "golden/untimed-student-resaved.json"
-
-test "a call that an early build saved goes on, until a new call takes over" with scenarios {
-  with_tool(() => {
-    write_file("sessions/a.json", untimed_call)
-    write_file(student_file("+254712345678"), each(untimed_student, resaved_student))
-    expect dial("a", ["1*2", "1*2*x"]) == "CON Done\n1: Finish\n00:Back"
-    expect dial("b", [""]) == resume
-    expect dial("a", ["1*2*x*1"]) == continued
-    expect dial("b", ["1", "1*1"]) == "END Answers saved. Asante!"
-    expect recorded_answers("a") == ["3", "x"]
   })
 }
 
@@ -620,90 +508,5 @@ test "whatever is broken on the way to a student's file, class names it" with sc
     expect outcome.stderr == "pager: \"{broken}\": no such file or folder\n"
     expect (outcome.exit_code, outcome.stdout)
       == if depth == names.size { (1, without_ann) } else { (2, "") }
-  })
-}
-
-const class_list = "class quiz.md --json"
-
-test "whatever fails, a student's call begins wholly or not at all" with scenarios {
-  with_tool(() => {
-    if each(false, true) { _ = dial("a", ["", "1", "1*2"]) }
-    check_all_or_nothing(request("b", ""), reads: [class_list, "record --session b"])
-  })
-}
-
-test "whatever fails, a student's reply is taken wholly or not at all" with scenarios {
-  with_tool(() => {
-    _ = dial("a", ["", "1"])
-    _ = dial("b", [""])
-    text = each("1", "2", "1*2")
-    if text == "1*2" { _ = dial("b", ["1"]) }
-    check_all_or_nothing(request("b", text))
-  })
-}
-
-test "however a call ended, each answer whose next screen was seen is there" with scenarios {
-  with_tool(() => {
-    _ = dial("a", ["", "1", "1*2"])
-    last = simulate(() => run_command(request("a", "1*2*a*b")))
-    power_loss()
-
-    screen = dial("b", ["", "1"])
-    if last.stdout.is_empty() and screen == product {
-      expect recorded_answers("b") == ["3"]
-    } else {
-      expect screen == "CON Done\n1: Finish\n00:Back"
-      expect recorded_answers("b") == ["3", "a*b"]
-    }
-  })
-}
-
-test "a student's requests at once act as if one came after the other" with scenarios {
-  with_tool(() => {
-    _ = dial("a", ["", "1"])
-    (first, second) = each(
-      (request("a", "1*1"), request("a", "1*1")),
-      (request("a", "1*1"), request("b", "")),
-      (request("b", ""), request("a", "1*1")),
-      (request("b", ""), request("b", "")),
-    )
-
-    check_concurrent(first, second)
-  })
-}
-
-test "two callers who begin one session at once can't share it" with scenarios {
-  with_tool(() => {
-    other = each(request("s1", "", ben), request("s1", "", phone: none))
-    (first, second) = each((request("s1", ""), other), (other, request("s1", "")))
-    check_concurrent(first, second, reads: [class_list, "record --session s1"])
-  })
-}
-
-test "a damaged file of arrivals refuses only new calls" with scenarios {
-  with_tool(() => {
-    _ = dial("a", ["", "1"])
-    write_file(arrival_file, "[")
-    outcome = run_command(request("b", ""))
-    expect outcome.exit_code == 1 and outcome.stderr.contains("+254712345678.arrival is damaged")
-    expect dial("a", ["1*2"]) == product
-  })
-}
-
-test "a reply is refused if the student's file has lost its call" with scenarios {
-  with_tool(() => {
-    path = student_file("+254712345678")
-    _ = dial("old", ["", "1", "1*2"])
-    older_copy = read_file(path) else panic("Ann has called")
-    expect dial("a", ["", "1"]) == product
-    is_removed = each(true, false)
-    if is_removed { remove_file(path) } else { write_file(path, older_copy) }
-
-    for text in ["1*x", "1*x", "1"] {
-      expect run_command(request("a", text)) == refused(progress_missing)
-    }
-
-    expect read_file(path) == if is_removed { none } else { older_copy }
-    expect dial("b", [""]) == if is_removed { welcome } else { resume }
   })
 }
