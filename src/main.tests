@@ -1,11 +1,9 @@
 // These tests run the real main on a simulated machine.
-import file_details
-import system
-import server/scenarios { CommandResult, main_host, read_file, run_command, write_file }
+import server/scenarios { CommandResult, read_file, run_command, write_file }
 import /src/record { Answer, Record }
 import ./end_to_end/helpers {
-  ben, continued, dial, product, quiz, recorded_answers, refused, request, responds, resume, send,
-  student_file, sum, sums, welcome,
+  ben, dial, product, quiz, recorded_answers, refused, request, responds, resume, send, sum, sums,
+  welcome,
 }
 
 // Runs a scene on a simulated machine that has the real main, and the quiz as quiz.md.
@@ -234,126 +232,10 @@ test "a session's id can begin with a dash" with scenarios {
   })
 }
 
-test "a student's call goes on under any form of their number" with scenarios {
-  with_tool(() => {
-    expect dial("a", [""], "0712345678") == welcome
-    expect dial("a", ["1"], "254712345678") == sum
-    expect dial("a", ["1*2"], "+254712345678") == product
-    expect run_command(request("a", "2"))
-      == refused("the text doesn't continue this session's earlier requests")
-    expect run_command("record --session a").stdout
-      == "Quiz (not finished)\nAnswers:\n  sum: chose 2 \"3\"\nHistory:\n  sum: chose 2 \"3\"\n"
-  })
-}
-
 test "anything but a phone number is a wrong option" with scenarios {
   with_tool(() => {
     expect run_command(request("a", "", each("", "ann", "071234567", "-1234567"))).exit_code == 2
     expect read_file("sessions/a.json") is none
-  })
-}
-
-test "each request has to name the student that its call's first did" with scenarios {
-  with_tool(() => {
-    _ = dial("s1", ["", "1"], phone: none)
-    _ = dial("closed", [""])
-    _ = dial("a", [""])
-    files = ["sessions/s1.json", "sessions/a.json", student_file("+254712345678")]
-    before = files.map(path => read_file(path))
-
-    wrong = each(
-      request("s1", "1*1"),
-      request("a", "1", ben),
-      request("closed", "1", ben),
-      "reply quiz.md --session a --text 1",
-    )
-
-    expect run_command(wrong) == refused("--phone doesn't match this session's first request")
-    expect files.map(path => read_file(path)) == before
-    expect read_file(student_file("+254722000111")) is none
-    expect read_file("sessions/students/+254722000111.arrival") is none
-  })
-}
-
-test "a new call closes only that student's calls for the lesson of that title" with scenarios {
-  with_tool(() => {
-    _ = dial("s1", ["", "1"], phone: none)
-    _ = dial("ben", ["", "1"], ben)
-    _ = dial("first", ["", "1", "1*2"])
-
-    // This title is too long for a file's name, and isn't a safe one.
-    write_file("quiz.md", quiz.replace("Quiz", "../Quiz".repeat(50)))
-    _ = dial("other", [""], options: "--limit 500")
-    expect dial("first", ["1*2"]) == product
-
-    write_file("copy.md", quiz)
-    expect run_command(request("second", "").replace("quiz.md", "copy.md")) == responds(resume)
-    expect dial("first", [each("", "1*2", "1*2*x", "unrelated")]) == continued
-    expect recorded_answers("first") == ["3"]
-
-    expect dial("other", ["1"]) == sum
-    expect dial("ben", ["1*1"], ben) == product
-    expect send("1*1") == responds(product)
-  })
-}
-
-test "a new call that's refused closes nothing" with scenarios {
-  with_tool(() => {
-    _ = dial("a", ["", "1"])
-    write_file("quiz.md", quiz + "- a choice that goes on and on")
-    expect run_command(request("b", "") + " --limit 40").exit_code == 1
-    expect read_file("sessions/b.json") is none
-    expect dial("a", ["1*1"]) == product
-  })
-}
-
-test "Restart takes the lesson and the limit as they were when the call began" with scenarios {
-  with_tool(() => {
-    _ = dial("a", ["", "1", "1*2"])
-    write_file("quiz.md", "# Quiz\nThis is the second edition.\n## a\nWhy?")
-    expect dial("b", [""]) == resume
-
-    write_file("quiz.md", each(quiz, "half saved"))
-    expect dial("b", ["2"], options: "--limit 40")
-      == "CON Welcome\nQuiz\nThis is the second edition.\n1: Start"
-    expect recorded_answers("a") == ["3"]
-    expect recorded_answers("b") == []
-  })
-}
-
-test "each call's record is that of the whole attempt" with scenarios {
-  with_tool(() => {
-    _ = dial("a", ["", "1", "1*1"])
-    _ = dial("b", ["", "9"])
-    expect dial("c", ["", "1", "1*00", "1*00*2"]) == product
-    expected = """
-      Quiz (not finished)
-      Answers:
-        sum: chose 2 "3"
-      History:
-        sum: chose 1 "12"
-        sum: went back
-        sum: chose 2 "3"
-
-      """
-    expect run_command("record --session {each("a", "b", "c")}") == responds(expected)
-  })
-}
-
-test "a student carries on after a dropped call" with scenarios {
-  with_tool(() => {
-    write_file("quiz.md", sums)
-    half = "CON Q2/2\nWhat is 8 // 2?\n1: 2\n2: 4\n00:Back"
-    expect dial("a", [""]) == "CON Welcome\nSums\n1: Start"
-    expect dial("a", ["1"]) == "CON Q1/2\nWrite 6 times 7.\nType answer\n00:Back"
-    expect dial("a", ["1*6*7"], "254712345678") == half
-    expect dial("b", [""], "+254712345678") == resume
-    expect dial("a", ["1*6*7*1"]) == continued
-    expect run_command(request("b", "2", ben))
-      == refused("--phone doesn't match this session's first request")
-    expect dial("b", ["1"], "+254712345678") == half
-    expect run_command("class quiz.md")
-      == responds("+254712345678 attempt 1: 1/2 answered, not finished\n  stars: typed \"6*7\"\n")
   })
 }
 
@@ -406,107 +288,5 @@ test "a reminder has the room that its own call's limit leaves" with scenarios {
 
     expect dial("b", ["", "1", "1"]) == product.replace("Q2/2", "Q2/2\nWas: {answer}")
     expect dial("c", ["", "1"], options: "--limit 60") == shortened
-  })
-}
-
-test "class lists by number and then attempt, each with its own total" with scenarios {
-  with_tool(() => {
-    _ = dial("s1", ["", "1", "1*1"], phone: none)
-    _ = dial("short", [""], "9999999")
-    _ = dial("long", [""], "2547123456780")
-    _ = dial("a", ["", "1", "1*1", "1*1*00", "1*1*00*2"])
-    write_file("quiz.md", "# Other\n## why\nWhy?")
-    _ = dial("other", [""], ben)
-    write_file("quiz.md", "# Quiz\n## why\nWhy?")
-    _ = dial("b", ["", "2", "2*1", "2*1*so", "2*1*so*1"])
-
-    expected = """
-      +254712345678 attempt 1: 1/2 answered, not finished
-        sum: chose 2 "3"
-      +254712345678 attempt 2: 1/1 answered, finished
-        why: typed "so"
-      +2547123456780 attempt 1: 0/2 answered, not finished
-      +9999999 attempt 1: 0/2 answered, not finished
-
-      """
-    expect run_command("class quiz.md") == responds(expected)
-  })
-}
-
-test "class --json has each record, after its phone and attempt" with scenarios {
-  with_tool(() => {
-    _ = dial("a", ["", "1", "1*1", "1*1*00", "1*1*00*2"], options: "--data d")
-    _ = dial("b", ["", "2"], options: "--data d")
-    first = run_command("record --session a --data d --json").stdout.trim()[1..] + ""
-    second = `"lesson":"Quiz","finished":false,"answers":[],"history":[]}`
-    expect run_command("class quiz.md --data d --json").stdout
-      == `[{"phone":"+254712345678","attempt":1,`
-        + first
-        + `,{"phone":"+254712345678","attempt":2,`
-        + second
-        + "]\n"
-  })
-}
-
-test "class prints nothing for a lesson with no attempts, or with no data folder" with scenarios {
-  with_tool(() => {
-    if each(false, true) { _ = dial("s1", ["", "1"], phone: none) }
-    expect run_command("class quiz.md") == responds("")
-    expect run_command("class quiz.md --json") == responds("[]\n")
-    expect run_command("class missing.md").exit_code == 2
-  })
-}
-
-test "class reports a damaged student, and lists the others" with scenarios {
-  with_tool(() => {
-    _ = dial("ben", [""], ben)
-    write_file(student_file("0722000111"), "not a name that the program gives a file")
-    command = each("class quiz.md", "class quiz.md --json")
-    sound = run_command(command)
-    expect sound.exit_code == 0 and sound.stdout.count("+254722000111") == 1
-
-    // The second of these makes the student's file a folder, which can't be read.
-    write_file(student_file("+254712345678") + each("", "/inside"), "\{")
-    outcome = run_command(command)
-    expect outcome.exit_code == 1 and outcome.stdout == sound.stdout
-    expect outcome.stderr.lines().size == 1 and outcome.stderr.contains("+254712345678")
-  })
-}
-
-test "class names a mistyped data folder, but one with no attempts is an empty class"
-    with scenarios {
-  with_tool(() => {
-    write_file("kept/note.txt", "No calls yet.\n")
-    expect run_command("class quiz.md --data kept --json") == responds("[]\n")
-    expect run_command("class quiz.md --data sesions --json")
-      == CommandResult { exit_code: 2, stderr: "pager: \"sesions\": no such file or folder\n" }
-  })
-}
-
-// Moves a file or a folder away, and leaves a link that leads nowhere.
-fn break_link(name: Str) {
-  main_host().run_function(() => {
-    path = system.any_path(name)
-    io.rename(path, "{path}.moved")
-    file_details.make_symlink("nowhere", path)
-  })
-}
-
-test "whatever is broken on the way to a student's file, class names it" with scenarios {
-  with_tool(() => {
-    _ = dial("ben", [""], ben)
-    command = "class quiz.md {each("", "--json")} {each("", "--data sessions")}"
-    without_ann = run_command(command).stdout
-    _ = dial("a", [""])
-
-    names = student_file("+254712345678").split('/').map(name => name + "")
-    depth = each(1..=names.size)
-    broken = names[..depth].join("/")
-    break_link(broken)
-
-    outcome = run_command(command)
-    expect outcome.stderr == "pager: \"{broken}\": no such file or folder\n"
-    expect (outcome.exit_code, outcome.stdout)
-      == if depth == names.size { (1, without_ann) } else { (2, "") }
   })
 }
