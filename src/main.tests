@@ -1,10 +1,6 @@
-// These tests run the real main on a simulated machine.
+// The screens command, and the options. The other tests of the whole program are in end_to_end/.
 import server/scenarios { CommandResult, read_file, run_command, write_file }
-import /src/record { Answer, Record }
-import ./end_to_end/helpers {
-  ben, dial, product, quiz, recorded_answers, refused, request, responds, resume, send, sum, sums,
-  welcome,
-}
+import ./end_to_end/helpers { dial, product, quiz, refused, request, responds, send, sum, welcome }
 
 // Runs a scene on a simulated machine that has the real main, and the quiz as quiz.md.
 pub fn with_tool(scene: fn()) {
@@ -99,97 +95,6 @@ test "a slip is shown as it is inside code, and other dashes and hashes are text
   })
 }
 
-test "a session goes on from one run to the next, and repeats don't move it" with scenarios {
-  with_tool(() => {
-    expect send("") == responds(welcome)
-    expect send("1") == responds(sum)
-    expect send("1") == responds(sum)
-    expect send("1*3") == responds(sum.replace("Q1/2", "Invalid"))
-    expect send("1*3") == responds(sum.replace("Q1/2", "Invalid"))
-    expect send("1*3*2") == responds(product)
-    expect send("1") == responds(product)
-    expect send("1*3*2*a*b") == responds("CON Done\n1: Finish\n00:Back")
-    expect send("1*3*2*a*b*1") == responds("END Answers saved. Asante!")
-    expect send("1*3*2*a*b*1") == responds("END Answers saved. Asante!")
-  })
-}
-
-test "dialed digits, another screen's choice and a late repeat aren't recorded" with scenarios {
-  with_tool(() => {
-    write_file("pick.md", "# T\n## pick\nWhich is a loop?\n- for\n- while\n- until\n")
-    exchanges = [
-      ("7", "CON Welcome\nT\n1: Start"),
-      ("7*1", "CON Q1/1\nWhich is a loop?\n1: for\n0:More 00:Back"),
-      ("7*1*2", "CON Invalid\nWhich is a loop?\n1: for\n0:More 00:Back"),
-      ("7*1*2*1", "CON Done\n1: Finish\n00:Back"),
-      ("7*1", "CON Done\n1: Finish\n00:Back"),
-      ("7*1*2*1*1", "END Answers saved. Asante!"),
-    ]
-
-    for (text, response) in exchanges {
-      expect run_command("reply pick.md --session a --text '{text}' --limit 46")
-        == responds(response)
-    }
-
-    expected = `{"lesson":"T","finished":true,`
-      + `"answers":[{"exercise":"pick","choice":1,"text":"for"}],`
-      + `"history":[{"event":"answered","exercise":"pick","choice":1,"text":"for"}]}`
-    expect run_command("record --session a --json") == responds(expected + "\n")
-  })
-}
-
-test "the record has the answers and the backtracking, without the noise" with scenarios {
-  with_tool(() => {
-    _ = dial(
-      "s1",
-      ["", "1", "1*9", "1*9*1", "1*9*1", "1*9*1*00", "1*9*1*00*2", "1*9*1*00*2*a*b"],
-      phone: none,
-    )
-    expected = """
-      Quiz (not finished)
-      Answers:
-        sum: chose 2 "3"
-        product: typed "a*b"
-      History:
-        sum: chose 1 "12"
-        sum: went back
-        sum: chose 2 "3"
-        product: typed "a*b"
-
-      """
-    expect run_command("record --session s1") == CommandResult { stdout: expected }
-
-    _ = dial("s1", ["1*9*1*00*2*a*b*1"], phone: none)
-    expect run_command("record --session s1 --json").stdout
-      == `{"lesson":"Quiz","finished":true,"answers":[{"exercise":"sum","choice":2,"text":"3"},`
-        + `{"exercise":"product","text":"a*b"}],"history":[`
-        + `{"event":"answered","exercise":"sum","choice":1,"text":"12"},`
-        + `{"event":"went_back","exercise":"sum"},`
-        + `{"event":"answered","exercise":"sum","choice":2,"text":"3"},`
-        + `{"event":"answered","exercise":"product","text":"a*b"}]}`
-        + "\n"
-    expect run_command("record --session s2").exit_code == 2
-  })
-}
-
-test "a typed answer reaches the record as it was typed" with scenarios {
-  answer = each("  return x ", "*", "**kwargs*", "0", "Print(É)", "%2A+\\n")
-  with_tool(() => {
-    _ = dial("s1", ["", "1", "1*1", "1*1*{answer}", "1*1*{answer}*1"], phone: none)
-    printed = run_command("record --session s1 --json").stdout
-    expect json.decode<Record>(printed).answers[1] == Answer { exercise: "product", text: answer }
-  })
-}
-
-test "a typed answer can't forge a line of the record, or control the terminal" with scenarios {
-  with_tool(() => {
-    _ = dial("s1", ["", "1", "1*1", "1*1* x\n  sum: went back\u{1b}\u{9b}"], phone: none)
-    report = run_command("record --session s1").stdout
-    expect report.lines().size == 7
-    expect not report.replace("\n", "").has_controls()
-  })
-}
-
 test "a new session's screens fill the limit that it was given, or else 160 bytes" with scenarios {
   (option, limit) = each(("--limit 40", 40), ("--limit 182", 182), ("", 160))
   with_tool(() => {
@@ -210,19 +115,6 @@ test "a response ends with a newline only on a terminal" with scenarios {
   })
 }
 
-test "a new lesson file or limit reaches only new sessions" with scenarios {
-  with_tool(() => {
-    _ = dial("s1", [""], phone: none)
-    write_file("quiz.md", "# Other\n## sum\nWhat is 1+2?\n- 3\n- 12")
-    expect run_command(request("s1", "1", phone: none) + " --limit 38") == responds(sum)
-    expect run_command("reply quiz.md --session s2 --text ''")
-      == responds("CON Welcome\nOther\n1: Start")
-
-    write_file("quiz.md", each("half saved", "# Quiz\n ## slip"))
-    expect send("1*2") == responds(product)
-  })
-}
-
 test "a session's id can begin with a dash" with scenarios {
   id = each("-Kx3_a9", "--help", "--text", "--")
   with_tool(() => {
@@ -236,57 +128,5 @@ test "anything but a phone number is a wrong option" with scenarios {
   with_tool(() => {
     expect run_command(request("a", "", each("", "ann", "071234567", "-1234567"))).exit_code == 2
     expect read_file("sessions/a.json") is none
-  })
-}
-
-test "a student is reminded of each answer that they took back" with scenarios {
-  with_tool(() => {
-    write_file("quiz.md", sums)
-    stars = "Write 6 times 7.\nType answer\n00:Back"
-    half = "What is 8 // 2?\n1: 2\n2: 4\n00:Back"
-    expect send("") == responds("CON Welcome\nSums\n1: Start")
-    expect send("1") == responds("CON Q1/2\n{stars}")
-    expect send("1*6+7") == responds("CON Q2/2\n{half}")
-    expect send("1*6+7*2") == responds("CON Done\n1: Finish\n00:Back")
-    expect send("1*6+7*2*00") == responds("CON Q2/2\nWas: choice 2\n{half}")
-    expect send("1*6+7*2*00*00") == responds("CON Q1/2\nWas: 6+7\n{stars}")
-    expect send("1*6+7*2*00*00*6*7") == responds("CON Q2/2\nWas: choice 2\n{half}")
-    expect send("1*6+7*2*00*00*6*7*00") == responds("CON Q1/2\nWas: 6*7\n{stars}")
-  })
-}
-
-test "a reminder lasts through Invalid, repeats and Carry on, in its own attempt" with scenarios {
-  with_tool(() => {
-    reminded = sum.replace("Q1/2", "Q1/2\nWas: choice 2")
-    expect dial("a", ["", "1", "1*2", "1*2*00"]) == reminded
-    expect dial("a", ["1*2*00", "1"]) == reminded
-    expect dial("a", ["1*2*00*9"]) == reminded.replace("Q1/2", "Invalid")
-    expect dial("ben", ["", "1"], ben) == sum
-
-    expect dial("b", [""]) == resume
-    expect dial("b", ["1"]) == reminded
-    expect recorded_answers("b") == []
-    expect run_command("class quiz.md").stdout.count("0/2 answered") == 2
-    expect dial("c", ["", "2", "2*1"]) == sum
-  })
-}
-
-test "a reminder has the room that its own call's limit leaves" with scenarios {
-  with_tool(() => {
-    answer = "x".repeat(60)
-    texts: List<Text> = ["", "1", "1*2", "1*2*{answer}"]
-    for text in texts {
-      _ = dial("a", [text], options: "--limit 60")
-      expect run_command(request("s1", text, phone: none) + " --limit 60").exit_code == 0
-    }
-
-    // These requests name the default limit, but their calls keep the one that they began with.
-    shortened = product.replace("Q2/2", "Q2/2\nWas: {"x".repeat(11)}..")
-    expect shortened.size == "CON ".size + 60
-    expect send("1*2*{answer}*00") == responds(shortened)
-    expect dial("a", ["1*2*{answer}*00"]) == shortened
-
-    expect dial("b", ["", "1", "1"]) == product.replace("Q2/2", "Q2/2\nWas: {answer}")
-    expect dial("c", ["", "1"], options: "--limit 60") == shortened
   })
 }
