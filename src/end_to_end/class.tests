@@ -4,7 +4,7 @@ import io
 import system
 import server/scenarios { CommandResult, main_host, run_command, write_file }
 import /src/main { with_tool }
-import ./helpers { ben, dial, responds, student_file, sum }
+import ./helpers { ben, dial, responds, student_file }
 
 // Moves a file or a folder away, and leaves a link that leads nowhere.
 fn break_link(name: Str) {

@@ -4,8 +4,7 @@ import server/scenarios { read_file, remove_file, run_command, write_file }
 import /src/gateway { next_request }
 import /src/main { with_tool }
 import ./helpers {
-  continued, dial, progress_missing, refused, request, responds, resume, send, student_file,
-  welcome,
+  continued, dial, progress_missing, refused, request, responds, resume, student_file, welcome,
 }
 
 // A number picks one of the calls so far, or one of a call's requests.

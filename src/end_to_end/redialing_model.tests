@@ -3,7 +3,7 @@
 import server/scenarios { HostProcess, move_clock, set_disk_fault, start_command, wait }
 import /src/main { with_tool }
 import ./helpers {
-  continued, dial, limit_file_size, nearly_full, product, request, roomy, send, start_slow_save,
+  continued, dial, limit_file_size, nearly_full, product, request, roomy, start_slow_save,
 }
 
 // What happens to a call's first request, or to a repeat of it.
