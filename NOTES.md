@@ -21,7 +21,7 @@ These are in a student's words.
 
 ### Lessons and screens
 - A line is cut only if it's too long for a screen of its own beside the longest navigation. Each later piece has its indentation and `..`, and spaces at the cut begin that piece. A run of spaces that fills a piece has nothing after it to show its length.
-- A lesson is refused if a choice doesn't fit on one screen, or a line's indentation leaves no room for its text. The limit can't be below 32 bytes, which the program's own screens need.
+- A lesson is refused if a choice doesn't fit on one screen, or a line's indentation leaves no room for its text. Beside the longest navigation, 6 bytes after the indentation are always enough. The limit can't be below 32 bytes, which the program's own screens need.
 - Tabs become spaces, at stops of 4, and any other kind of space in a line's indentation becomes a plain one. Spaces at the end of a line are dropped, and so are blank lines outside code. Other control characters are refused.
 - A slip in spacing is refused in the introduction too, and where nothing follows the `-` or `##`. A space with no width counts as one.
 - A response ends with a newline only on a terminal, so that the gateway gets no extra byte.
@@ -49,7 +49,7 @@ These are in a student's words.
 - If a student's file is damaged, is a broken link or can't be read, their requests for that lesson are refused until it's restored. If their `.arrival` file is damaged, their new calls are refused until it's removed.
 
 ### Resume and reminders
-- Carry on shows the screen that the student was on, without any "Invalid", and the attempt keeps its own screens. Restart takes the lesson and limit that the call began with.
+- Carry on shows the screen that the student was on, without any "Invalid", and the attempt keeps its own screens. Restart takes the lesson and limit that the call began with. Nothing on the Resume screen goes into the history.
 - A reminder goes under the heading, or under "Invalid", where it may have less room. It may have more in a later call with a higher limit.
 - If not even the first character of a typed answer can be shown, there's no reminder. The early screens of a long exercise are usually nearly full, so a choice on one of them often gets none.
 
@@ -61,7 +61,7 @@ These are in a student's words.
 - A call with no number has only its session's file. If that's lost, or if a student's call loses both of its files, the next reply looks like a first request, and starts the call again.
 - Whatever a request adds to the latest one that was saved is a single reply. So if the gateway goes on after a failed save, and asks the student again, `7` and `7` are recorded as `7*7`. If only the printing failed, the second `7` is read against a screen that they never saw.
 - A blank first reply leaves the gateway's text empty, so it looks like a repeat and gets no notice. A `1` after it arrives as `*1`, so it's invalid and has to be sent again.
-- A line that looks like a choice or a key is shown as it was written. So with the code `2: print(y)` above the choice `2: line 1`, a student who means the code picks the choice. Python's `...` can also pass for the rest of a cut line.
+- A line that looks like a choice or a key is shown as it was written. So with the code `2: print(y)` above the choice `2: line 1`, a student who means the code picks the choice. An answer after `Was: ` can look like one too, and Python's `...` can pass for the rest of a cut line.
 - If a student's file is replaced by a copy from earlier in the same call, the replies since then are taken as one, such as `42*2`. A late repeat of the first request of a call that the copy doesn't know begins that call again, even if it had been closed.
 - One call with a lower limit ends an unfinished attempt without asking. It can't be carried on afterward, even at its own limit, though its answers are kept.
 - A lesson file that's cut short when a call begins, as while it's being copied, is taken as the lesson, and the attempt keeps it. Restart in a later call gets the whole one.

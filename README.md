@@ -1,29 +1,57 @@
 # Phone Menu Code Pager
 
-`pager` lays programming exercises out as phone menu (USSD) screens within a byte limit. Given the
-gateway's text of all replies so far, it finds the new one, prints the next screen, and keeps a
-record of the student's answers and of where they went back. A student who's known by their phone
-number can carry on after a dropped call, and a teacher can list the whole class.
+This program lets students at a coding academy work through programming exercises on any mobile
+phone, in the kind of text menu (USSD) that opens when you dial a short code. A teacher writes a
+lesson in a text file. The program splits it into screens that fit the phone, keeps a record of each
+student's answers, and lists them for the teacher. It doesn't mark them.
+
+The program doesn't talk to phones itself. That's the job of a *gateway*, a service that connects
+the phone network to the academy's server. A *call* lasts from when a student dials until the menu
+closes. The gateway sends a *request* when they dial, and another after each reply that they type.
+A request has the call's session id, and all of its replies so far, joined by asterisks. An answer
+such as `6*7` can have asterisks too, so the program finds the new reply by comparing each request
+with the one before.
 
 ## Running it
 
-Build it with `stet build`, and copy `tmp/main` to your PATH as `pager`.
+Build the program, and preview the screens of the sample lesson. Run these examples in order, from
+the project's folder. They save their data in `./sessions`, so remove that before you repeat them.
 
-Preview every screen of a lesson. The limit is 160 bytes unless you give one.
+    stet build
+    tmp/main screens lessons/python.md --limit 140
 
-    pager screens lessons/python.md --limit 140
+The limit is the most bytes that a screen may have, and is 160 unless you give one. The program
+calls itself `pager` in its messages, and `--help` lists its commands.
 
-Run `reply` for each of the gateway's requests, and send back what it prints: `CON ` and a screen,
-or `END ` once the lesson is over. Pass the text as one argument, and never through a shell. If it
-fails, repeat that request or end the call, since the next one would look like a single long reply.
+### Answering the gateway
 
-    pager reply lessons/python.md --session demo --text ''
-    pager reply lessons/python.md --session demo --text '1'
-    pager reply lessons/python.md --session demo --text '1*6+7'
-    pager reply lessons/python.md --session demo --text '1*6+7*00'
-    pager reply lessons/python.md --session demo --text '1*6+7*00*6*7'
+The main job is `reply`, which the academy's server runs once for each request. Here a student
+dials, sends `1` to start, types `6+7`, and sends `00` to go back.
 
-The student started, typed `6+7`, went back, and typed `6*7`. The last of those prints:
+    tmp/main reply lessons/python.md --session demo --text ''
+    tmp/main reply lessons/python.md --session demo --text '1'
+    tmp/main reply lessons/python.md --session demo --text '1*6+7'
+    tmp/main reply lessons/python.md --session demo --text '1*6+7*00'
+
+The last of those shows the first exercise again:
+
+    CON Q1/3
+    Was: 6+7
+    Write an expression for 6 times 7.
+    Type answer
+    00:Back
+
+Going back took their answer back, and the `Was:` line is a *reminder* of it. That stays on the
+screen where the answer was given until they answer again, and shows a choice as `Was: choice 2`.
+It gets only the room that the screen leaves of the call's limit. A typed answer that's too long, or
+has a line break, is shortened and ends in `..`. If there's no room for that, or for the whole of a
+choice's number, the line is left out.
+
+Now the student types `6*7`.
+
+    tmp/main reply lessons/python.md --session demo --text '1*6+7*00*6*7'
+
+They get the first screen of the next exercise, and can send `0` for more of it:
 
     CON Q2/3
     What does this print?
@@ -34,7 +62,18 @@ The student started, typed `6+7`, went back, and typed `6*7`. The last of those 
             if is_peak:
     0:More 00:Back
 
-`pager record --session demo` prints the record, and with `--json` it prints it as JSON.
+Send the gateway whatever `reply` prints. By the usual USSD convention, `CON ` tells it to wait for
+a reply, and `END ` tells it to hang up, as when the student chooses Finish on the last screen. Pass
+the gateway's text as one argument, and never through a shell. If a request fails, repeat it or end
+the call, since the next one would look like a single long reply.
+
+### Reading the answers
+
+`record` prints a call's answers, and where the student went back. With `--json` it prints JSON.
+
+    tmp/main record --session demo
+
+For the call above, it prints:
 
     Python basics (not finished)
     Answers:
@@ -44,63 +83,58 @@ The student started, typed `6+7`, went back, and typed `6*7`. The last of those 
       stars: went back
       stars: typed "6*7"
 
-### Reminders
-
-Until an answer that was taken back is given again, the screen where it was given shows it. So the
-fourth request above prints:
-
-    CON Q1/3
-    Was: 6+7
-    Write an expression for 6 times 7.
-    Type answer
-    00:Back
-
-A choice is shown as `Was: choice 2`. The line gets only the room that the screen leaves of the
-call's limit. A typed answer that's too long, or has a line break, is shortened and ends in `..`.
-If there's no room for that, or for the whole of a choice's number, the line is left out.
-
 ### Carrying on after a dropped call
 
-Pass the caller's number with every request of a call. `0712345678`, `254712345678` and
-`+254712345678` are one student.
+An *attempt* is one pass through a lesson. It can span several calls, if you pass the student's
+number with every request. `0712345678`, `254712345678` and `+254712345678` are one student.
 
-    pager reply lessons/python.md --session first --text '' --phone 0712345678
-    pager reply lessons/python.md --session first --text '1' --phone 0712345678
-    pager reply lessons/python.md --session first --text '1*6*7' --phone 0712345678
-    pager reply lessons/python.md --session second --text '' --phone 0712345678
+    tmp/main reply lessons/python.md --session first --text '' --phone 0712345678
+    tmp/main reply lessons/python.md --session first --text '1' --phone 0712345678
+    tmp/main reply lessons/python.md --session first --text '1*6*7' --phone 0712345678
+    tmp/main reply lessons/python.md --session second --text '' --phone 0712345678
 
-If their latest attempt at a lesson of that title is unfinished, and its limit is no higher than the
-new call's, the call opens with this. Otherwise it begins a new attempt.
+The second call opens on the Resume screen:
 
     CON Resume?
     1: Carry on
     2: Restart
 
-From then on, the first call gets only `END Continued in a newer call.` `record` prints the whole of
-a call's attempt, across all of its calls.
+Carry on returns to the screen that the student was on, and Restart begins their next attempt. A
+call opens this way if their latest attempt at the lesson is unfinished, and its limit is no higher
+than the call's. Otherwise the call begins a new attempt.
 
-If the student's file is lost during a call, or replaced by a copy from before it, the call's replies
-are refused with `the saved progress of this call is missing`, and the student can dial again.
+A new call *closes* the student's earlier calls for that lesson, except those that finished it. Any
+request of a closed call gets only `END Continued in a newer call.` A call's `record` covers its
+whole attempt, or the one that it was offered if it never left the Resume screen.
 
-`pager class lessons/python.md` lists every student's attempts, and also takes `--json`.
+### Listing the class
+
+`class` lists every student's attempts at a lesson, and also takes `--json`. It needs a lesson that
+can be read, but uses only its title.
+
+    tmp/main class lessons/python.md
+
+After the calls above, it prints:
 
     +254712345678 attempt 1: 1/3 answered, not finished
       stars: typed "6*7"
 
+If a student's file is damaged or can't be read, `class` says so, lists the others and exits with 1.
+If the folder that `--data` names is missing, or a folder of the data is a broken link, it names
+that folder, prints no list and exits with 2. With no `--data` and no `./sessions`, the class is
+empty.
+
 ### Files and exit codes
 
-Each session is a file in `./sessions`, or in the folder that `--data` names. Below that, `students`
-has a folder for each lesson, with a file for each student's attempts. A reply reads all of that
-student's attempts at the lesson, and nobody else's. `students` also has a small `.arrival` file for
-each student, which keeps their calls in the order in which they came.
+Each call has a file in `./sessions`, or in the folder that `--data` names. Below that, `students`
+has a folder for each lesson, with a file for each student's attempts. It also has a small
+`.arrival` file for each student, which keeps their calls in the order in which they came.
 
-The exit code is 1 for a mistake in the lesson, a damaged file, missing progress, a text that
-doesn't continue the session or a number that isn't the call's, and 2 for a wrong option or a file
-that can't be read or written.
-
-If `class` can't read a student's file, it says so, lists the others and exits with 1. If the folder
-that `--data` names is missing, or a folder of the data is a broken link, it names that folder,
-prints no list and exits with 2. With no `--data` and no `./sessions`, the class is empty.
+The exit code is 1 for a mistake in the lesson, a damaged file, a text that doesn't continue the
+call, or a number that isn't the call's. It's also 1 if a student's file is lost during a call, or
+replaced by a copy from before it. The call's replies are then refused with `the saved progress of
+this call is missing`, and the student can dial again. The exit code is 2 for a wrong option, or a
+file that can't be read or written.
 
 ## Writing a lesson
 
@@ -115,99 +149,46 @@ A lesson is a small part of Markdown, as in [lessons/python.md](lessons/python.m
 - Outside code, a `-` or `##` is refused if it's indented, or if the space after it isn't a plain one
   or a tab. So is a line that begins with `~~~`. `-1`, `##x` and `### x` are text.
 
-## What's proved, and what's tested
+## What's proved, and what's only tested
 
-The proofs start from a lesson that has been read, and take one request at a time. That each request
-waits its turn, and finds its own call and student as they were last saved, is only tested.
+`stet prove --thorough` proves these rules, for every lesson that has been read and every reply:
 
-These are proved for every lesson and every reply. A session here is one call's way through a
-lesson, along with any answers that it carried on from earlier calls.
+- **Every screen fits its call's limit,** along with its navigation and any reminder.
+- **The screens show the whole lesson, in order.** Each piece of a line that's cut keeps the line's
+  indentation.
+- **A reply is read against the latest screen.** The reply is exactly what the gateway added,
+  asterisks and all. It can only pick a choice that's on that screen, and More, Back and a typed
+  answer work exactly where the screen offers them.
+- **A repeated request is harmless** if it answered one of the lesson's screens. As long as its call
+  isn't closed, it's accepted however late it comes, changes nothing, and gets the current screen.
+- **The record has exactly one answer for each exercise that the student has passed.** Going back
+  takes back only the last one, the history only grows, and a new attempt leaves the others alone.
+- **A reminder is of the latest answer** to that exercise in this attempt, and changes nothing about
+  what a reply means.
+- **The Resume screen opens a call when it should,** and its two keys do what it says.
+- **Once a student's newer call has begun, an older one can't move the lesson.** Nor can an older
+  call close the newest, unless an early build saved one of them without the time at which it came.
+- **A reply never begins a call that the student's file has lost.** That also leaves out the calls
+  of early builds.
+- **A screen is printed only after a save has succeeded.**
 
-- **Screens fit.** No response's screen is over its call's limit, counting its navigation, any
-  reminder and the notice of an invalid reply. A lesson is laid out for the limit of the request
-  that loads it, and nothing is printed after a response, except a newline on a terminal.
-- **Screens show the whole lesson.** The exercises come in order, each under its own name and
-  number, between the opening and the closing. An exercise's screens show its lines in order, then
-  its choices numbered from 1, and no other rows but a reminder. A line that fits beside the longest
-  navigation is whole. A longer one is in pieces that each have its indentation, and join up into
-  the line.
-- **A lesson that has room is laid out.** That's when, beside the longest navigation, each choice
-  fits, and each line either fits or has text and 6 bytes to spare after its indentation.
-- **A screen accepts what it shows.** Below its rows it names More, Back and a typed answer exactly
-  when it accepts them. More and Back are accepted wherever there's a screen to go to, and nowhere
-  else. A choice's number picks that choice, and every exercise's last screen takes an answer. A
-  lesson's own text, or an answer after `Was: `, could still look like a choice or a key.
-- **A reply is read against the latest response's screen.** The reply is exactly what the gateway
-  added to the latest request, asterisks and all, and can only pick a choice that's on that screen.
-  An answer goes into the history as it was typed or shown. A session's screens never change. The
-  program can't tell whether a response reached the phone, so a failed request has to be repeated.
-- **A repeat is harmless.** A request that a session has taken in is accepted when it comes again,
-  whatever came between. It changes nothing, and gets the current screen. Only a text that neither
-  continues the latest request nor leads up to it is refused as unrelated.
-- **The lesson ends when it should.** A session's response begins with `END ` exactly when the
-  student has left the closing screen, and with `CON ` until then.
-- **The record is complete.** It has exactly one answer for each exercise that's behind the student,
-  in the lesson's order, and so one for every exercise once they've finished. Those are the answers
-  that they haven't gone back to. A request takes back at most the last one, and history only grows.
-- **A reminder is of the latest answer** to that exercise in this attempt. It's shown only while
-  that answer is taken back, and only on the screen where it was given. If it has room and no line
-  break, it's always there, and whole. Otherwise it's left out, or is the beginning of a typed answer
-  and then `..`. That a call with no number gives it all of the spare room is only tested.
-- **A reminder changes nothing else.** It's one row under the heading, with no newline in it. The
-  rest of the screen is as it was, and every reply means what it would without it.
-- **Saving comes first.** A response is printed only after the update of the session's or the
-  student's file has succeeded. That it writes the right bytes to the right file is only tested.
+The proofs take one request at a time, and assume that it finds its call and its student as they
+were last saved. That and the following are only tested, by `stet test --thorough --scripts`:
 
-These are proved of one student's calls for one lesson:
+- A lesson file is read as it was written, and a slip in its spacing is refused.
+- The right bytes are saved in the right file, even when requests overlap, the program is killed,
+  the power is cut or the disk fails. Files from earlier builds still open.
+- Each call is saved with its first text and the time at which it came, which is what makes one
+  call the newest. It's proved only that two calls' times put them in the right order.
+- The forms of a number are one student, and a student's calls leave everyone else's alone.
+- An earlier call is told rightly whether it's closed or finished.
+- The Resume screen copes with repeats and invalid replies, and doesn't come back later in the call.
+- Lines, screens and reminders are cut in the right places.
+- The options reach the right code, and `screens`, `record` and `class` print what they should.
 
-- **Only the newest call moves the lesson.** Once a call has been saved in the student's file, no
-  request of one that came earlier changes anything.
-- **The newest call is never closed by an older one,** in whatever order their requests are taken.
-  That leaves out calls that an earlier release saved, which have no time of arrival.
-- **Two calls are ordered by the uptimes at which they came,** whichever is placed first. A new call
-  is put before the student's latest only if that one's uptime is from while the new one waited.
-  It's only tested that the uptime is read before any waiting, that each arrival is saved, and that
-  longer runs of calls stay in order.
-- **A reply never begins a call.** If the student's file doesn't know the call, a request with any
-  text but that of its first changes nothing, and is refused or told that the call is closed. That
-  the first text is saved with the call is only tested, and calls of earlier releases don't have it.
-- **Every screen fits its call's limit,** including the Resume screen and those of an attempt that
-  began in another call.
-- **Resume does what it says.** Unless a later call has begun, a new call opens on it exactly when
-  the latest attempt is unfinished and its limit is no higher than the call's. `1` shows the screen that the
-  student was on, with the same answers and the same way back. `2` begins the next attempt on the
-  call's own lesson. Nothing that's sent there changes any history. It's only tested that those keys
-  still work after an invalid reply, and that the screen doesn't come back later in the call.
-- **Past the Resume screen, the newest call is like any other,** so the first list holds for it.
-- **Attempts are kept.** Each keeps its number and its screens, its history only grows, and only
-  the latest can change.
+Each time a saved file is read, the program checks that it holds together: that its screens fit, for
+instance, and its answers are those of the exercises passed. A file that fails is refused as
+damaged. An edit that passes, such as a changed answer, isn't noticed.
 
-These are checked at run time, whenever a session's file is read, and a file that fails is refused
-as damaged: its screens fit and lead to each other, its exercises have different names, the student
-is on a screen that exists, and the answers are those of the exercises behind them. A student's
-file is checked in the same way for each attempt. It also has to name that student and lesson, and
-have its newest call on its latest attempt, and every other closed or finished. An edit that passes
-those checks, such as a changed line or answer, isn't noticed. A student's file that has been
-removed, or replaced by an older copy, is noticed only by the calls that it no longer knows.
-
-These are only tested:
-
-- That reading a lesson file keeps its lines, indentation and choices, and refuses a slip in their
-  spacing. It's proved only that each exercise has some lines, and a name of its own.
-- Where a line is cut and where a screen ends, and whether a lesson with less room is refused.
-- How much of a shortened reminder is kept, when it's left out instead, and that it stops at line
-  breaks other than a newline.
-- Saving a session or a student and reading it back, with overlapping requests, kills, power cuts
-  and a failing disk, and reading a file that the first release saved.
-- Which forms of a number are one student, that a request with another number is refused, and that
-  one student's or one lesson's calls leave the others alone.
-- Which earlier calls are told that they're closed, and which that they finished.
-- The Resume screen's wording, repeats of what was sent on it, and which attempt is a call's record.
-- The command line, which finds a session by its id, hands it the gateway's text and has the default
-  limit, and what `screens`, `record` and `class` print.
-
-Whole sessions are also compared with a model that reads only the screens' text, on generated
-lessons, replies and repeats. A student's calls are compared with a model in which no call drops.
-The whole program is run on generated calls that wait, fail, are repeated and lose their file.
-
-It hasn't been tried against a real gateway or handset. NOTES.md has the limits and an open question.
+The program hasn't been tried with a real gateway or phone, and it can't tell whether a screen
+reached the phone. [NOTES.md](NOTES.md) has the finer rules, and the known limits.
